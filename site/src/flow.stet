@@ -1,0 +1,86 @@
+// Works out every current in a gutter.
+import ./fork { Branch, Side, Split }
+import ./gutter { Gap, GapId, Gutter, Junction }
+
+// How many leaves are lodged in each of the gaps that lead out of one junction.
+pub data Dams { left: Size = 0, right: Size = 0 }
+
+pub fn Dams.leaves(self, side: Side) -> Size {
+  if side == :left { @left } else { @right }
+}
+
+fn branch(junction: Junction, id: GapId, dams: Dams, twig: GapId?) -> Branch {
+  gap = junction.gap(id.side) else return Branch { leaves: dams.leaves(id.side) }
+  Branch { room: if twig == id { 0 } else { gap.width.room }, leaves: dams.leaves(id.side) }
+}
+
+fn split_at(junction: Junction, at: Size, arriving: Size, dams: Dams, twig: GapId?) -> Split {
+  if junction.kind != :open { return fork.drain(arriving) }
+  left = branch(junction, GapId { from: at, side: :left }, dams, twig)
+  right = branch(junction, GapId { from: at, side: :right }, dams, twig)
+  fork.divide(arriving, left, right)
+}
+
+// The water that one junction sends straight to another.
+spec fn sent(junction: Junction, split: Split, to: Int) -> Int {
+  (if junction.left is some(gap) and gap.to == to { split.left.flow } else { 0 })
+    + (if junction.right is some(gap) and gap.to == to { split.right.flow } else { 0 })
+}
+
+// The water that the junctions worked out so far send to the one at `at`.
+spec fn received(junctions: [Junction], splits: [Split], at: Int) -> Int {
+  if splits.is_empty() or splits.size > junctions.size { return 0 }
+  last = splits.size - 1
+  received(junctions, splits[..last], at) + sent(junctions[last], splits[last], at)
+}
+
+// No water passes stone, the twig or a dam that holds, and a dam that bursts has more flow than
+// leaves.
+pub spec fn respects(
+  junction: Junction,
+  id: GapId,
+  dams: Dams,
+  twig: GapId?,
+  split: Split,
+) -> Bool {
+  current = split.current(id.side)
+  leaves = dams.leaves(id.side)
+  (if junction.gap(id.side) is none or twig == id { current.flow == 0 })
+    and current.bursts == (0 < leaves < current.flow)
+    and (if leaves > 0 and not current.bursts { current.flow == 0 })
+}
+
+// Returns what the water does at each junction.
+pub fn work_out(gutter: Gutter, dams: [Dams], twig: GapId?) -> List<Split> {
+  require dams.size == gutter.junctions.size
+  claim result.size == gutter.junctions.size
+
+  // A Split accounts for all that arrives. This says that nothing is lost or gained on the way.
+  claim every at in 0..result.size {
+    result[at].arriving == gutter.junctions[at].rain + received(gutter.junctions, result, at)
+  }
+
+  claim every from in 0..result.size {
+    every side: Side {
+      respects(gutter.junctions[from], GapId { from, side }, dams[from], twig, result[from])
+    }
+  }
+
+  var arriving: List<Size> = gutter.junctions.map(junction => junction.rain)
+  var splits = List<Split>()
+  for at, junction in gutter.junctions {
+    invariant splits.size == at and arriving.size == gutter.junctions.size
+    invariant every to in 0..arriving.size {
+      arriving[to] == gutter.junctions[to].rain + received(gutter.junctions, splits, to)
+    }
+
+    invariant every done in 0..at { splits[done].arriving == arriving[done] }
+
+    split = split_at(junction, at, arriving[at], dams[at], twig)
+    if junction.left is some(gap) { arriving[gap.to] += split.left.flow }
+    if junction.right is some(gap) { arriving[gap.to] += split.right.flow }
+    splits.push(split)
+  }
+
+  splits
+}

@@ -1,0 +1,63 @@
+// The shape of a gutter: its junctions, and the gaps between the cobbles that join them.
+import ./fork { Side }
+
+pub table Width | room: Size {
+  narrow        | 3
+  wide          | 8
+}
+
+// Water leaves the gutter at a drain, and at home, which is the puddle where the child waits.
+pub type Kind = open | drain | home
+
+pub data Gap { to: Size, width: Width }
+
+// A gap is named by the junction that it leads out of.
+pub data GapId { from: Size, side: Side }
+
+// Columns count downstream, and lanes count away from the curb, which is on the boat's left.
+pub data Junction {
+  column: Int,
+  lane: Int,
+  kind: Kind = :open,
+  rain: Size = 0,
+  left: Gap? = none,
+  right: Gap? = none,
+}
+
+pub fn Junction.gap(self, side: Side) -> Gap? {
+  if side == :left { @left } else { @right }
+}
+
+fn Junction.leads_between(self, after: Int, before: Int) -> Bool {
+  if @left is some(gap) and not (after < gap.to < before) { return false }
+  if @right is some(gap) and not (after < gap.to < before) { return false }
+  true
+}
+
+pub type Gutter { pub readonly junctions: List<Junction> }
+  // Water only runs to later junctions, so one pass works out every current.
+  claim every at in 0..@junctions.size { @junctions[at].leads_between(at, @junctions.size) }
+
+// Returns none if a gap runs uphill, or to a junction that isn't there.
+pub fn Gutter.from_junctions(take junctions: List<Junction>) -> Gutter? {
+  for at in 0..junctions.size {
+    if not junctions[at].leads_between(at, junctions.size) { return none }
+  }
+
+  Gutter { junctions }
+}
+
+pub fn Gutter.gap(self, id: GapId) -> Gap {
+  @junctions[id.from].gap(id.side) else panic("there's no such gap")
+}
+
+pub fn Gutter.gap_ids(self) -> List<GapId> {
+  var ids = List<GapId>()
+  for from, junction in @junctions {
+    for side in Side.all {
+      if junction.gap(side) is not none { ids.push(GapId { from, side }) }
+    }
+  }
+
+  ids
+}
