@@ -1,6 +1,9 @@
 // What the water does at one junction. Left and right are as the boat sees them, facing downstream.
 
-pub type Side = left | right
+pub table Side | lane_step: Int {
+  left         | -1
+  right        | 1
+}
 
 // One way out of a junction. `room` is the most water that it can carry, which is 0 if there's no
 // gap there or the twig lies across it. `leaves` is the size of its dam, which is 0 if it has none.

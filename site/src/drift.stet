@@ -1,0 +1,124 @@
+// How the boat and the leaves travel in one turn.
+import ./flow { Dams }
+import ./fork { Side, Split }
+import ./gutter { GapId, Gutter, Junction }
+
+// A leaf floats at a junction, or is part of the dam in a gap.
+pub type Leaf = afloat(at: Size) | lodged(gap: GapId)
+
+// Where everything is. `boat` is a junction, and the twig is none until it's first dropped.
+pub data Scene { boat: Size, leaves: List<Leaf> = [], twig: GapId? = none }
+
+pub fn Scene.dam_size(self, id: GapId) -> Size { @leaves.count(leaf => leaf == :lodged(id)) }
+
+fn Scene.dams(self, junction_count: Size) -> List<Dams> {
+  claim result.size == junction_count
+  claim every from in 0..junction_count {
+    result[from].left == @dam_size(GapId { from, side: :left })
+      and result[from].right == @dam_size(GapId { from, side: :right })
+  }
+
+  var dams = List.filled(junction_count, Dams {})
+  for leaf in @leaves {
+    if leaf is :lodged(id) {
+      if id.side == :left { dams[id.from].left += 1 } else { dams[id.from].right += 1 }
+    }
+  }
+
+  dams
+}
+
+pub fn Scene.water(self, gutter: Gutter) -> List<Split> {
+  claim result.size == gutter.junctions.size
+
+  flow.work_out(gutter, @dams(gutter.junctions.size), @twig)
+}
+
+// The brief's rule for floating things, written out apart from the code that follows it.
+spec fn most_flow(split: Split) -> Side? {
+  if split.left.flow + split.right.flow == 0 { return none }
+  if split.left.flow >= split.right.flow { Side.left } else { Side.right }
+}
+
+spec fn is_boat_step(gutter: Gutter, water: [Split], before: Size, after: Size) -> Bool {
+  side = most_flow(water[before]) else return after == before
+  gutter.junctions[before].gap(side) is some(gap) and after == gap.to
+}
+
+spec fn is_leaf_step(
+  gutter: Gutter,
+  water: [Split],
+  scene: Scene,
+  before: Leaf,
+  after: Leaf,
+) -> Bool {
+  match before {
+    :afloat(from) => {
+      side = most_flow(water[from]) else return after == before
+      gap = gutter.junctions[from].gap(side) else return false
+      if gap.width == :narrow {
+        after == :lodged(GapId { from, side })
+      } else {
+        after == :afloat(gap.to)
+      }
+    }
+    :lodged(id) => {
+      if water[id.from].current(id.side).flow <= scene.dam_size(id) { return after == before }
+      gutter.junctions[id.from].gap(id.side) is some(gap) and after == :afloat(gap.to)
+    }
+  }
+}
+
+fn carry_boat(gutter: Gutter, water: [Split], from: Size) -> Size {
+  side = water[from].strongest() else return from
+  gutter.gap(GapId { from, side }).to
+}
+
+fn carry_leaf(gutter: Gutter, water: [Split], leaf: Leaf) -> Leaf {
+  match leaf {
+    :afloat(from) => {
+      side = water[from].strongest() else return leaf
+      id = GapId { from, side }
+      if gutter.gap(id).width == :narrow { :lodged(id) } else { :afloat(gutter.gap(id).to) }
+    }
+    :lodged(id) if water[id.from].current(id.side).bursts => :afloat(gutter.gap(id).to)
+    :lodged(_) => leaf
+  }
+}
+
+// Everything moves at once, on the same water. So a boat slips through a narrow gap ahead of the
+// leaves that float beside it, and a new dam isn't pressed until the next turn.
+pub fn Scene.drifted(self, gutter: Gutter) -> Scene {
+  claim result.twig == @twig and result.leaves.size == @leaves.size
+  claim is_boat_step(gutter, @water(gutter), @boat, result.boat)
+  claim every i in 0..@leaves.size {
+    is_leaf_step(gutter, @water(gutter), self, @leaves[i], result.leaves[i])
+  }
+
+  // The boat never goes back upstream.
+  claim result.boat >= @boat
+
+  water = @water(gutter)
+  Scene {
+    boat: carry_boat(gutter, water, @boat),
+    leaves: @leaves.map(leaf => carry_leaf(gutter, water, leaf)),
+    twig: @twig,
+  }
+}
+
+pub fn Scene.is_over(self, gutter: Gutter) -> Bool { gutter.junctions[@boat].kind != :open }
+
+// This scene and those that follow if the twig is left alone, until the boat leaves the gutter or
+// nothing moves any more. That always happens, since things only move downstream.
+pub fn Scene.forecast(self, gutter: Gutter) -> List<Scene> {
+  var scenes: List<Scene> = [self]
+  var latest = self
+  while not latest.is_over(gutter) {
+    next = latest.drifted(gutter)
+    if next == latest { break }
+    scenes.push(next)
+    latest = next
+  }
+
+  scenes
+}
