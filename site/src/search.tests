@@ -1,12 +1,6 @@
 import ./chart { Chart }
 import ./gutter { GapId }
-
-pub fn solve(gutter: Gutter, scene: Scene) -> Verdict {
-  var search = Search(scene)
-  loop {
-    if search.advance(gutter) is some(verdict) { return verdict }
-  }
-}
+import ./solving { solve }
 
 const two_drains = `
   B   #

@@ -1,0 +1,64 @@
+import ./drift { Scene }
+import ./gutter { Gutter }
+import ./solving { solve }
+import ./voyage { Voyage }
+
+fn best_voyage(gutter: Gutter, start: Scene) -> Voyage? {
+  :found(plan) = solve(gutter, start) else return none
+  var voyage = Voyage { scene: start }
+  for turn in plan { voyage = voyage.after(turn, gutter) }
+  voyage
+}
+
+test "the search sails each level home in exactly its par" {
+  set_time_limit(120s)
+  level = all[each(0..all.size)]
+  Chart { gutter, start } = level.chart()
+  best = best_voyage(gutter, start) else panic("there's no way home")
+  expect gutter.junctions[best.scene.boat].kind == :home
+  expect best.moves == level.par
+}
+
+// A plain check on the search: it tries every gap, at every moment, with each move that's left.
+fn can_sail(gutter: Gutter, start: Scene, moves: Int) -> Bool {
+  var reached = Set.of(start.forecast(gutter))
+  for _ in 0..moves {
+    for scene in copy reached {
+      for gap in gutter.gap_ids() {
+        for later in Scene { ..copy scene, twig: gap }.forecast(gutter) {
+          reached.add(Scene { ..later, twig: none })
+        }
+      }
+    }
+  }
+
+  reached.any(scene => gutter.junctions[scene.boat].kind == :home)
+}
+
+test "no level can be sailed under par" {
+  set_time_limit(120s)
+  level = all[each(0..all.size)]
+  Chart { gutter, start } = level.chart()
+  expect not can_sail(gutter, start, level.par - 1)
+  if level.par <= 2 { expect can_sail(gutter, start, level.par) }
+}
+
+test "where leaves are drifting, par can't be made without them" {
+  set_time_limit(120s)
+  level = all[each(0..all.size)]
+  Chart { gutter, start } = level.chart()
+  swept = Scene { ..start, leaves: start.leaves.filter(leaf => leaf is :lodged(_)) }
+  if swept != start { expect not can_sail(gutter, swept, level.par) }
+}
+
+test "all the rain is accounted for, however a level is played" (number: u8, drops: List<u8>) {
+  level = all[number % all.size]
+  Chart { gutter, start } = level.chart()
+  gaps = gutter.gap_ids()
+  var voyage = Voyage { scene: start }
+  for drop in drops {
+    voyage = voyage.after(:drop(gaps[drop % gaps.size]), gutter)
+    expect voyage.scene.water(gutter).sum(split => split.drained + split.spilled)
+      == level.rain.sum()
+  }
+}
