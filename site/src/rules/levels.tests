@@ -11,7 +11,6 @@ fn best_voyage(gutter: Gutter, start: Scene) -> Voyage? {
 }
 
 test "the search sails each level home in exactly its par" {
-  set_time_limit(120s)
   level = all[each(0..all.size)]
   Chart { gutter, start } = level.chart()
   best = best_voyage(gutter, start) else panic("there's no way home")
@@ -36,7 +35,6 @@ fn can_sail(gutter: Gutter, start: Scene, moves: Int) -> Bool {
 }
 
 test "no level can be sailed under par" {
-  set_time_limit(120s)
   level = all[each(0..all.size)]
   Chart { gutter, start } = level.chart()
   expect not can_sail(gutter, start, level.par - 1)
@@ -44,7 +42,6 @@ test "no level can be sailed under par" {
 }
 
 test "where leaves are drifting, par can't be made without them" {
-  set_time_limit(120s)
   level = all[each(0..all.size)]
   Chart { gutter, start } = level.chart()
   swept = Scene { ..start, leaves: start.leaves.filter(leaf => leaf is :lodged(_)) }
