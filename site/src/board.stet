@@ -1,6 +1,7 @@
 // The canvas, and the loop that paints it.
 import browser
 import ./picture/painter { Painter, Setup }
+import ./picture/passage { Passage }
 import ./picture/point { Point }
 import ./rules/levels
 
@@ -14,7 +15,10 @@ fn paint_frames(canvas: HTMLCanvasElement) {
     size = Point(F64(canvas.client_width), F64(canvas.client_height))
     setup = Setup { gutter: chart.gutter, size, pixel_ratio: min(window.device_pixel_ratio, 2.0) }
     if painter?.setup != setup { painter = Painter.start(canvas, setup) }
-    if edit painter is some(ready) { ready.paint(chart.start, (now - last_frame) / 1000.0) }
+    if edit painter is some(ready) {
+      ready.paint(Passage.at_rest(chart.start), (now - last_frame) / 1000.0)
+    }
+
     last_frame = now
   }
 }

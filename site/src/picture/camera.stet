@@ -12,10 +12,14 @@ pub data Camera { size: Point, center: Point, scale: F64, is_turned: Bool }
 pub fn Camera.new(gutter: Gutter, size: Point) -> Camera {
   columns = gutter.junctions.map(junction => junction.column).max() else 0
   lanes = gutter.junctions.map(junction => junction.lane).max() else 0
-  least = Point(-64.0, -116.0)
-  most = Point(F64(columns) * layout.column_width + 190.0, F64(lanes) * layout.lane_width + 54.0)
-
   is_turned = size.y > size.x
+
+  // The child stays upright, and so needs more of the street when it's turned.
+  past_home = if is_turned { 240.0 } else { 205.0 }
+  least = Point(-64.0, -116.0)
+  most =
+    Point(F64(columns) * layout.column_width + past_home, F64(lanes) * layout.lane_width + 54.0)
+
   room = if is_turned { Point(size.y, size.x) } else { size }
   scale = min(room.x / (most.x - least.x), room.y / (most.y - least.y))
   Camera { size, center: least.toward(most, 0.5), scale: min(scale, greatest_scale), is_turned }

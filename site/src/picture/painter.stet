@@ -1,9 +1,12 @@
 // Paints a frame, and keeps what has to last from one frame to the next.
 import browser
-import ../rules/drift { Scene }
+
 import ../rules/gutter { Gutter }
 import ./brush { Brush }
 import ./camera { Camera }
+import ./figures
+import ./layout
+import ./passage { Passage }
 import ./point { Point }
 import ./street
 import ./water { Stream }
@@ -44,13 +47,14 @@ pub fn Painter.start(canvas: HTMLCanvasElement, setup: Setup) -> Painter? {
   }
 }
 
-pub fn Painter.paint(edit self, scene: Scene, elapsed: F64) {
-  splits = scene.water(@setup.gutter)
+pub fn Painter.paint(edit self, passage: Passage, elapsed: F64) {
+  splits = passage.after.water(@setup.gutter)
   @brush.seconds += elapsed
   for edit stream in @streams { stream.follow(splits, elapsed) }
 
   water.draw(@brush, @setup.gutter, @streams)
   @lay_street()
+  draw_figures(@brush, @setup.gutter, passage)
 }
 
 fn Painter.lay_street(self) {
@@ -58,4 +62,22 @@ fn Painter.lay_street(self) {
   @brush.pen.reset_transform()
   @brush.pen.draw_image(@street, 0, 0)
   @brush.pen.restore()
+}
+
+fn draw_figures(brush: Brush, gutter: Gutter, passage: Passage) {
+  for number in 0..passage.after.leaves.size {
+    leaf = passage.leaf(gutter, number)
+    sway = 0.1 * (brush.seconds * 1.5 + F64(number)).sin()
+    brush.faded(leaf.size, () => figures.draw_leaf(brush, leaf.at, leaf.angle + sway, number))
+  }
+
+  twig = passage.twig(gutter)
+  figures.draw_twig(brush, twig.at, twig.angle, size: twig.size)
+  boat = passage.boat(gutter)
+  figures.draw_boat(brush, boat.at, boat.angle, boat.size)
+  figures.draw_child(
+    brush,
+    layout.puddle(gutter) + Point(68.0, 0.0),
+    passage.after.boat == layout.home(gutter),
+  )
 }
