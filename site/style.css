@@ -1,14 +1,63 @@
 @import "stet/look";
 
-@palette { color: #f4b942; gray: cool }
+@palette { color: #ffcb30; gray: cool }
 
 :root {
-  color-scheme: dark;
+  --font-heading: "Iowan Old Style", "Palatino Linotype", Palatino, Georgia, serif;
+  --radius: 10px;
+  --night: #111923;
+  --dusk: #1c2836;
+  --paper: #fbf3e0;
+  --mist: #a9bccd;
+  --lamp: #ffcb30;
+}
+
+body {
+  background: var(--night);
+}
+
+h2 {
+  font-family: var(--font-heading);
+  font-size: 1.6rem;
 }
 
 .game {
   display: grid;
+  grid-template: auto minmax(12rem, 1fr) auto / minmax(0, 1fr);
   height: 100dvh;
+  color: var(--paper);
+}
+
+.game :is(h1, h2, p, dl, dd) {
+  margin: 0;
+}
+
+.game > header,
+.game > footer {
+  display: grid;
+  grid-template-columns: auto 1fr auto;
+  align-items: center;
+  gap: 0.4rem 2rem;
+  padding: 0.75rem 1.5rem;
+}
+
+h1,
+.score dt {
+  color: var(--mist);
+  font: 600 0.7rem/1.4 var(--font-sans);
+  letter-spacing: 0.14em;
+  text-transform: uppercase;
+}
+
+.level-name {
+  color: var(--paper);
+  font: 600 1.45rem/1.2 var(--font-heading);
+}
+
+.tip {
+  color: #f0dcae;
+  font: italic 1.05rem/1.3 var(--font-heading);
+  text-align: center;
 }
 
 .stage {
@@ -19,4 +68,81 @@ canvas {
   position: absolute;
   width: 100%;
   height: 100%;
+}
+
+canvas.aiming {
+  cursor: pointer;
+}
+
+.score {
+  display: flex;
+  gap: 1.1rem;
+  text-align: center;
+}
+
+.score dd {
+  font: 600 1.6rem/1.1 var(--font-sans);
+}
+
+.score .over dd {
+  color: #ff9a76;
+}
+
+.actions {
+  display: flex;
+  gap: 0.5rem;
+}
+
+.actions button {
+  min-height: 2.75rem;
+  touch-action: manipulation;
+}
+
+.ending {
+  position: absolute;
+  inset: 50% auto auto 50%;
+  translate: -50% -50%;
+  display: grid;
+  justify-items: center;
+  gap: 0.6rem;
+  width: min(23rem, 92%);
+  padding: 1.5rem;
+  border: 1px solid #ffffff22;
+  border-radius: 1rem;
+  background: #111923ee;
+  box-shadow: 0 1rem 3rem #0009;
+  text-align: center;
+}
+
+.ending .row {
+  margin-top: 0.5rem;
+}
+
+.stars {
+  display: inline-flex;
+  gap: 0.15em;
+  color: #5b6c7e;
+  line-height: 1;
+}
+
+.stars .earned svg {
+  color: var(--lamp);
+  fill: currentColor;
+}
+
+.ending .stars svg {
+  width: 2.2rem;
+  height: 2.2rem;
+}
+
+@media (prefers-reduced-motion: no-preference) {
+  .ending {
+    animation: appear 0.3s ease-out;
+  }
+}
+
+@keyframes appear {
+  from {
+    opacity: 0;
+  }
 }

@@ -1,7 +1,48 @@
+// A puzzle in which one twig, and the leaves that it steers, bring a paper boat home.
+import icons { Icon }
 import ./board { Board }
+import ./ending { Ending }
+import ./session
 
 view Page() {
-  <main class="game">
-    <div class="stage"><Board/></div>
+  <main class="game dark">
+    <Masthead/>
+    <div class="stage">
+      <Board/>
+      if session.has_ended { <Ending/> }
+    </div>
+    <Controls/>
   </main>
+}
+
+view Masthead() {
+  <header>
+    <hgroup>
+      <h1>"Paper Boat, Leaf Dams"</h1>
+      <p class="level-name">"{session.level_index + 1}. {session.level.name}"</p>
+    </hgroup>
+    <p class="tip">{session.level.tip}</p>
+  </header>
+}
+
+view Controls() {
+  <footer>
+    <dl class="score">
+      <div class.over={session.voyage.moves > session.level.par}>
+        <dt>"Moves"</dt><dd>{session.voyage.moves}</dd>
+      </div>
+      <div><dt>"Par"</dt><dd>{session.level.par}</dd></div>
+    </dl>
+    <div class="actions">
+      <button disabled={not session.can_undo} on.click={session.restart()}>
+        <Icon name={icons.rotate_ccw}/>"Restart"
+      </button>
+      <button disabled={not session.can_undo} on.click={session.take_back()}>
+        <Icon name={icons.undo_2}/>"Undo"
+      </button>
+      <button class="primary" disabled={not session.can_play} on.click={session.play(:drift)}>
+        <Icon name={icons.chevrons_right}/>"Drift"
+      </button>
+    </div>
+  </footer>
 }

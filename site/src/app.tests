@@ -1,10 +1,58 @@
-import test_tabs { css, open_tab, wait }
+import test_tabs { css, role, wait }
+import ./picture/layout
+import ./player { click_at, gap, level_name, moves, open_game, shows_boat, wait_for_ending }
 
 with test_tabs
 
-test "the flood is painted upstream of the gutter" {
-  tab = open_tab("/")
-  wait(100ms)
-  flood = tab.color_at(css("canvas"), 10.0, 400.0)
-  expect flood.b > flood.r + 50
+test "the right gap sends the boat home, and the next gutter starts afresh" {
+  tab = open_game()
+  click_at(tab, gap(1, 1, :left))
+  expect wait_for_ending(tab) == "Safe home! 1 twig move. It can't be done in fewer."
+  expect tab.is_visible(role(:img, "3 of 3 stars"))
+
+  tab.click("Next gutter")
+  expect level_name(tab) == "2. One Twig, Two Turns"
+  expect tab.texts(css(".score dd")) == ["0", "2"] and tab.is_disabled("Undo")
+}
+
+test "a wasted move costs a star" {
+  tab = open_game()
+  click_at(tab, gap(2, 4, :left))
+  click_at(tab, gap(1, 1, :left))
+  expect wait_for_ending(tab) == "Safe home! 2 twig moves. It can be done in 1."
+  expect tab.is_visible(role(:img, "2 of 3 stars"))
+}
+
+test "drifting is free, keeps left on a tie, and can be taken back from the drain" {
+  tab = open_game()
+  wait(1s)
+  expect shows_boat(tab, 0, 2)
+  tab.click("Drift")
+  wait(2s)
+  expect shows_boat(tab, 1, 1) and not shows_boat(tab, 0, 2)
+  tab.click("Drift")
+  expect wait_for_ending(tab).starts_with("Down the drain")
+  expect moves(tab) == "0" and tab.is_disabled("Drift")
+
+  tab.click("Step back")
+  wait(1s)
+  expect shows_boat(tab, 1, 1) and tab.count(css(".ending")) == 0
+}
+
+test "a click on the curb is no move, and nor is one while the boat sails home" {
+  tab = open_game()
+  click_at(tab, layout.corner(3, -1))
+  expect moves(tab) == "0" and tab.is_disabled("Undo")
+  click_at(tab, gap(1, 1, :left))
+  click_at(tab, gap(2, 2, :left))
+  expect moves(tab) == "1"
+}
+
+test "going back while the boat sails home stops it" {
+  tab = open_game()
+  click_at(tab, gap(1, 1, :left))
+  wait(1500ms)
+  tab.click(each("Undo", "Restart"))
+  wait(5s)
+  expect moves(tab) == "0" and shows_boat(tab, 0, 2) and tab.count(css(".ending")) == 0
 }

@@ -1,7 +1,7 @@
 // How the boat and the leaves travel in one turn.
 import ./flow { Dams }
 import ./fork { Side, Split }
-import ./gutter { GapId, Gutter, Junction }
+import ./gutter { GapId, Gutter, Kind }
 
 // A leaf floats at a junction, or is part of the dam in a gap.
 pub type Leaf = afloat(at: Size) | lodged(gap: GapId)
@@ -121,4 +121,10 @@ pub fn Scene.forecast(self, gutter: Gutter) -> List<Scene> {
   }
 
   scenes
+}
+
+// Where the boat ends up if the twig is left alone. That's an open junction if it's stranded.
+pub fn Scene.fate(self, gutter: Gutter) -> Kind {
+  scenes = @forecast(gutter)
+  gutter.junctions[scenes[scenes.size - 1].boat].kind
 }

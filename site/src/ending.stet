@@ -1,0 +1,48 @@
+// The card that shows when a voyage is over.
+import icons { Icon }
+import ./rules/levels
+import ./rules/voyage
+import ./session
+
+pub view Ending() {
+  <section class="ending" aria-label="The voyage is over">
+    if session.is_won { <Home/> } else { <Drained/> }
+  </section>
+}
+
+view Home() {
+  live moves = session.voyage.moves
+  live par = session.level.par
+
+  <Stars count={voyage.stars(@moves, @par)}/>
+  <h2>"Safe home!"</h2>
+  <p>
+    "{@moves.with_noun("twig move", "twig moves")}. "
+    if @moves <= @par { "It can't be done in fewer." } else { "It can be done in {@par}." }
+  </p>
+  <div class="row">
+    <button on.click={session.restart()}>"Sail again"</button>
+    if session.level_index + 1 < levels.all.size {
+      <button class="primary" autofocus on.click={session.open_level(session.level_index + 1)}>
+        "Next gutter"
+      </button>
+    }
+  </div>
+}
+
+view Drained() {
+  <h2>"Down the drain"</h2>
+  <p>"Luckily, there's plenty more paper."</p>
+  <div class="row">
+    <button on.click={session.take_back()}>"Step back"</button>
+    <button class="primary" autofocus on.click={session.restart()}>"Fold another"</button>
+  </div>
+}
+
+pub view Stars(count: Int) {
+  <span class="stars" role="img" aria-label="{count} of 3 stars">
+    for star in 1..=3 {
+      <span class.earned={star <= count}><Icon name={icons.star}/></span>
+    }
+  </span>
+}

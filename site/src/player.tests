@@ -1,0 +1,58 @@
+// What a player does and sees, for the page's tests.
+import test_tabs { BrowserTab, TestColor, css, open_tab, wait }
+import ./picture/camera { Camera }
+import ./picture/layout
+import ./picture/point { Point }
+import ./rules/fork { Side }
+import ./rules/levels
+
+pub fn open_game() -> BrowserTab {
+  tab = open_tab("/")
+  tab.set_frame_rate(4)
+  tab
+}
+
+pub fn level_name(tab: BrowserTab) -> Text { tab.texts(css(".level-name"))[0] }
+
+pub fn moves(tab: BrowserTab) -> Text { tab.texts(css(".score dd"))[0] }
+
+// The middle of the gap that leaves a junction on one side.
+pub fn gap(column: Int, lane: Int, side: Side) -> Point {
+  layout.corner(column, lane).toward(layout.corner(column + 1, lane + side.lane_step), 0.5)
+}
+
+// Where a point of the street is on the canvas.
+pub fn pixel(tab: BrowserTab, point: Point) -> Point {
+  number = level_name(tab).cut('.').0.to_int() else panic("the level has no number")
+  box = tab.bounding_box(css("canvas"))
+  camera = Camera(levels.all[number - 1].chart().gutter, Point(box.width, box.height))
+  offset = (point - camera.center) * camera.scale
+  camera.size / 2.0 + (if box.height > box.width { Point(offset.y, -offset.x) } else { offset })
+}
+
+pub fn point_at(tab: BrowserTab, point: Point) {
+  at = pixel(tab, point)
+  tab.point_at(css("canvas"), at.x, at.y)
+}
+
+pub fn click_at(tab: BrowserTab, point: Point) {
+  point_at(tab, point)
+  tab.pointer_down()
+  tab.pointer_up()
+}
+
+pub fn color_at(tab: BrowserTab, point: Point) -> TestColor {
+  at = pixel(tab, point)
+  tab.color_at(css("canvas"), at.x, at.y)
+}
+
+// Looks for the boat's white sail.
+pub fn shows_boat(tab: BrowserTab, column: Int, lane: Int) -> Bool {
+  sail = color_at(tab, layout.corner(column, lane) + Point(-4.0, -17.0))
+  sail.r > 230 and sail.g > 230 and sail.b > 230
+}
+
+pub fn wait_for_ending(tab: BrowserTab) -> Text {
+  expect test_tabs.becomes_true(20s, () => tab.count(css(".ending")) == 1)
+  tab.texts(css(".ending h2, .ending p")).join(" ")
+}
