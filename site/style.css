@@ -25,6 +25,7 @@ h2 {
   display: grid;
   grid-template: auto minmax(12rem, 1fr) auto / minmax(0, 1fr);
   height: 100dvh;
+  background: var(--night);
   color: var(--paper);
 }
 
@@ -86,6 +87,11 @@ canvas.aiming {
 
 .score .over dd {
   color: #ff9a76;
+}
+
+.outlook {
+  color: var(--mist);
+  line-height: 1.3;
 }
 
 .actions {

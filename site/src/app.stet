@@ -2,7 +2,13 @@
 import icons { Icon }
 import ./board { Board }
 import ./ending { Ending }
+import ./narration
 import ./session
+
+live status = match session.aim {
+  some(gap) => narration.preview(session.chart.gutter, session.voyage.scene, gap)
+  none => narration.outlook(session.chart.gutter, session.voyage.scene)
+}
 
 view Page() {
   <main class="game dark">
@@ -33,6 +39,7 @@ view Controls() {
       </div>
       <div><dt>"Par"</dt><dd>{session.level.par}</dd></div>
     </dl>
+    <p class="outlook" role="status">{@status}</p>
     <div class="actions">
       <button disabled={not session.can_undo} on.click={session.restart()}>
         <Icon name={icons.rotate_ccw}/>"Restart"

@@ -1,6 +1,9 @@
 import test_tabs { css, role, wait }
 import ./picture/layout
-import ./player { click_at, gap, level_name, moves, open_game, shows_boat, wait_for_ending }
+import ./player {
+  click_at, gap, level_name, moves, open_game, outlook, point_at, shows_boat, shows_water,
+  wait_for_ending,
+}
 
 with test_tabs
 
@@ -55,4 +58,17 @@ test "going back while the boat sails home stops it" {
   tab.click(each("Undo", "Restart"))
   wait(5s)
   expect moves(tab) == "0" and shows_boat(tab, 0, 2) and tab.count(css(".ending")) == 0
+}
+
+test "pointing at a gap shows what the twig would do there, and changes nothing" {
+  tab = open_game()
+  point_at(tab, gap(1, 1, :left))
+  wait(2s)
+  expect outlook(tab) == "With the twig here, the boat is home in 4 turns."
+  expect not shows_water(tab, 1, 1, :left) and shows_water(tab, 1, 1, :right)
+
+  tab.hover("Drift")
+  wait(2s)
+  expect outlook(tab) == "Left alone, the boat meets a drain in 2 turns."
+  expect shows_water(tab, 1, 1, :left) and moves(tab) == "0"
 }

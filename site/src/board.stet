@@ -2,7 +2,7 @@
 import browser
 import ./picture/camera { Camera }
 import ./picture/layout
-import ./picture/painter { Painter, Setup }
+import ./picture/painter { Frame, Painter, Setup }
 import ./picture/point { Point }
 import ./rules/gutter { GapId }
 import ./session
@@ -16,7 +16,8 @@ fn paint_frames(canvas: HTMLCanvasElement) {
     pixel_ratio = min(window.device_pixel_ratio, 2.0)
     setup = Setup { gutter: session.chart.gutter, size, pixel_ratio }
     if painter?.setup != setup { painter = Painter.start(canvas, setup) }
-    if edit painter is some(ready) { ready.paint(session.passage, (now - last_frame) / 1000.0) }
+    frame = Frame { passage: session.passage, aim: session.aim }
+    if edit painter is some(ready) { ready.paint(frame, (now - last_frame) / 1000.0) }
     last_frame = now
   }
 }

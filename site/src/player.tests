@@ -16,6 +16,8 @@ pub fn level_name(tab: BrowserTab) -> Text { tab.texts(css(".level-name"))[0] }
 
 pub fn moves(tab: BrowserTab) -> Text { tab.texts(css(".score dd"))[0] }
 
+pub fn outlook(tab: BrowserTab) -> Text { tab.texts(css(".outlook"))[0] }
+
 // The middle of the gap that leaves a junction on one side.
 pub fn gap(column: Int, lane: Int, side: Side) -> Point {
   layout.corner(column, lane).toward(layout.corner(column + 1, lane + side.lane_step), 0.5)
@@ -50,6 +52,13 @@ pub fn color_at(tab: BrowserTab, point: Point) -> TestColor {
 pub fn shows_boat(tab: BrowserTab, column: Int, lane: Int) -> Bool {
   sail = color_at(tab, layout.corner(column, lane) + Point(-4.0, -17.0))
   sail.r > 230 and sail.g > 230 and sail.b > 230
+}
+
+// Looks at the gap that leaves a junction, to one side of its gauge and any route.
+pub fn shows_water(tab: BrowserTab, column: Int, lane: Int, side: Side) -> Bool {
+  downstream = (gap(column, lane, side) - layout.corner(column, lane)).unit()
+  color = color_at(tab, gap(column, lane, side) + downstream * 16.0 - downstream.across() * 5.0)
+  color.b > 130 and color.b > color.r + 50
 }
 
 pub fn wait_for_ending(tab: BrowserTab) -> Text {

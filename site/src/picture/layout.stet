@@ -31,6 +31,9 @@ pub fn home(gutter: Gutter) -> Size {
 // The child's puddle takes the place of the cobble just past home.
 pub fn puddle(gutter: Gutter) -> Point { junction_point(gutter, home(gutter)) + Point(62.0, 0.0) }
 
+// Where the water that spills from a column's junctions crosses the curb.
+pub fn spill_point(column: Int) -> Point { Point(F64(column) * column_width, curb_y - 20.0) }
+
 // The gap that someone who points here means, if any is near enough.
 pub fn gap_near(gutter: Gutter, point: Point) -> GapId? {
   nearest = try gutter.gap_ids().min_by(id => (along_gap(gutter, id, 0.5) - point).length())

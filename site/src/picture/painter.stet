@@ -1,18 +1,32 @@
 // Paints a frame, and keeps what has to last from one frame to the next.
 import browser
 
-import ../rules/gutter { Gutter }
+import ../rules/drift { Scene }
+import ../rules/gutter { GapId, Gutter }
 import ./brush { Brush }
 import ./camera { Camera }
 import ./figures
 import ./layout
-import ./passage { Passage }
+import ./markings
+import ./passage { Passage, twig_pose }
 import ./point { Point }
 import ./street
 import ./water { Stream }
 
 // A painter is made for one gutter on a canvas of one size.
 pub data Setup { gutter: Gutter, size: Point, pixel_ratio: F64 }
+
+// What one frame shows. `aim` is a gap that the player is trying the twig in.
+pub data Frame { passage: Passage, aim: GapId? }
+
+// The scene whose water is drawn: that of the turn that's playing out, or else of the next one.
+fn Frame.scene(self) -> Scene {
+  if not @passage.is_finished() {
+    return Scene { ..@passage.before, twig: @passage.after.twig }
+  }
+
+  if @aim is none { @passage.after } else { Scene { ..@passage.after, twig: @aim } }
+}
 
 pub type Painter {
   pub readonly setup: Setup,
@@ -47,14 +61,18 @@ pub fn Painter.start(canvas: HTMLCanvasElement, setup: Setup) -> Painter? {
   }
 }
 
-pub fn Painter.paint(edit self, passage: Passage, elapsed: F64) {
-  splits = passage.after.water(@setup.gutter)
+pub fn Painter.paint(edit self, frame: Frame, elapsed: F64) {
+  scene = frame.scene()
+  splits = scene.water(@setup.gutter)
   @brush.seconds += elapsed
   for edit stream in @streams { stream.follow(splits, elapsed) }
 
   water.draw(@brush, @setup.gutter, @streams)
   @lay_street()
-  draw_figures(@brush, @setup.gutter, passage)
+  if not scene.is_over(@setup.gutter) { markings.draw(@brush, @setup.gutter, scene) }
+  draw_leaves(@brush, @setup.gutter, frame.passage)
+  draw_twig(@brush, @setup.gutter, frame)
+  draw_boat_and_child(@brush, @setup.gutter, frame.passage)
 }
 
 fn Painter.lay_street(self) {
@@ -64,15 +82,28 @@ fn Painter.lay_street(self) {
   @brush.pen.restore()
 }
 
-fn draw_figures(brush: Brush, gutter: Gutter, passage: Passage) {
+fn draw_leaves(brush: Brush, gutter: Gutter, passage: Passage) {
   for number in 0..passage.after.leaves.size {
     leaf = passage.leaf(gutter, number)
     sway = 0.1 * (brush.seconds * 1.5 + F64(number)).sin()
     brush.faded(leaf.size, () => figures.draw_leaf(brush, leaf.at, leaf.angle + sway, number))
   }
+}
 
-  twig = passage.twig(gutter)
-  figures.draw_twig(brush, twig.at, twig.angle, size: twig.size)
+// While the player aims, the twig hovers over the new gap and leaves a ghost where it lies.
+fn draw_twig(brush: Brush, gutter: Gutter, frame: Frame) {
+  twig = frame.passage.twig(gutter)
+  is_lifted = frame.scene().twig != frame.passage.after.twig
+  opacity = if is_lifted { 0.25 } else { 1.0 }
+  brush.faded(opacity, () => figures.draw_twig(brush, twig.at, twig.angle, size: twig.size))
+  if is_lifted {
+    held = twig_pose(gutter, frame.aim)
+    brush.glow(held.at, 58.0, "255 244 214", 0.55)
+    figures.draw_twig(brush, held.at, held.angle + 0.07 * (brush.seconds * 4.0).sin(), size: 1.12)
+  }
+}
+
+fn draw_boat_and_child(brush: Brush, gutter: Gutter, passage: Passage) {
   boat = passage.boat(gutter)
   figures.draw_boat(brush, boat.at, boat.angle, boat.size)
   figures.draw_child(

@@ -11,7 +11,7 @@ pub data Passage { before: Scene, after: Scene, progress: F64 = 0.0 }
 pub data Pose { at: Point, angle: F64 = 0.0, size: F64 = 1.0 }
 
 // The twig lands this far into a turn, and the rest is for drifting.
-const twig_lands = 0.3
+const twig_lands = 0.15
 
 pub fn Passage.at_rest(scene: Scene) -> Passage {
   Passage { before: scene, after: scene, progress: 1.0 }
@@ -21,7 +21,7 @@ pub fn Passage.is_finished(self) -> Bool { @progress >= 1.0 }
 
 // The last turn is longer, since the boat has to reach the child or go down the drain.
 pub fn Passage.seconds(self, gutter: Gutter) -> F64 {
-  if @after.is_over(gutter) { 1.5 } else if @moves_twig() { 0.95 } else { 0.6 }
+  if @after.is_over(gutter) { 1.5 } else if @moves_twig() { 0.8 } else { 0.6 }
 }
 
 fn Passage.moves_twig(self) -> Bool { @before.twig != @after.twig }
@@ -34,7 +34,7 @@ fn Passage.between(self, start: F64, end: F64) -> F64 {
 
 fn Passage.travel(self, gutter: Gutter) -> F64 {
   @between(
-    if @moves_twig() { 0.8 * twig_lands } else { 0.0 },
+    if @moves_twig() { twig_lands } else { 0.0 },
     if @after.is_over(gutter) { 0.55 } else { 1.0 },
   )
 }
@@ -68,9 +68,8 @@ pub fn Passage.leaf(self, gutter: Gutter, number: Size) -> Pose {
 }
 
 pub fn Passage.twig(self, gutter: Gutter) -> Pose {
-  flight = if @moves_twig() { @between(0.0, twig_lands) } else { 0.0 }
-  pose = twig_pose(gutter, @before.twig).toward(twig_pose(gutter, @after.twig), flight)
-  Pose { ..pose, size: 1.0 + 0.5 * (pi * flight).sin() }
+  height = if @moves_twig() { 1.0 - @between(0.0, twig_lands) } else { 0.0 }
+  Pose { ..twig_pose(gutter, @after.twig), size: 1.0 + 0.35 * height }
 }
 
 // Until it's first dropped, the twig lies on the curb.

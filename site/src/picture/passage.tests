@@ -8,7 +8,7 @@ test "a turn starts where things were, and ends where the rules put them" {
   passage = Passage { before, after, progress }
 
   expect (passage.boat(gutter).at - layout.junction_point(gutter, scene.boat)).length() < 0.01
-  expect (passage.twig(gutter).at - twig_pose(gutter, scene.twig).at).length() < 0.01
+  expect layout.gap_near(gutter, passage.twig(gutter).at) == after.twig
   for number, leaf in scene.leaves {
     drawn = passage.leaf(gutter, number).at
     match leaf {

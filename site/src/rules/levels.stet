@@ -11,7 +11,7 @@ pub fn Level.chart(self) -> Chart {
 pub const all: List<Level> = [
   Level {
     name: "After the Storm",
-    tip: "The boat follows the biggest number. Drop the twig in the gap that leads to the drain.",
+    tip: "The boat takes the most water, and its own left on a tie. Pick the gap before the drain to drop the twig there.",
     par: 1,
     rain: [3, 6, 2],
     picture: `

@@ -1,0 +1,44 @@
+// Says in words what the picture shows.
+import ./rules/drift { Scene }
+import ./rules/gutter { GapId, Gutter }
+
+pub fn outlook(gutter: Gutter, scene: Scene) -> Text {
+  match gutter.junctions[scene.boat].kind {
+    :home => "The boat is home."
+    :drain => "The boat has gone down a drain."
+    :open => "Left alone, the boat {destination(gutter, scene)}.{warnings(gutter, scene)}"
+  }
+}
+
+pub fn preview(gutter: Gutter, scene: Scene, aim: GapId) -> Text {
+  tried = Scene { ..scene, twig: aim }
+  "With the twig here, the boat {destination(gutter, tried)}.{warnings(gutter, tried)}"
+}
+
+fn destination(gutter: Gutter, scene: Scene) -> Text {
+  turns = (scene.forecast(gutter).size - 1).with_noun("turn", "turns")
+  match scene.fate(gutter) {
+    :home => "is home in {turns}"
+    :drain => "meets a drain in {turns}"
+    :open => "is stranded"
+  }
+}
+
+// What the very next turn does to the dams and the curb.
+fn warnings(gutter: Gutter, scene: Scene) -> Text {
+  water = scene.water(gutter)
+  var text = ""
+  for id in gutter.gap_ids() {
+    current = water[id.from].current(id.side)
+    if current.bursts {
+      text += " A flow of {current.flow} bursts a dam of {scene.dam_size(id)}."
+    }
+  }
+
+  spilled = water.sum(split => split.spilled)
+  if spilled > 0 {
+    text += " {spilled.with_noun("unit spills", "units spill")} over the curb."
+  }
+
+  text
+}

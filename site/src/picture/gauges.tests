@@ -1,0 +1,26 @@
+import ../rules/chart { Chart }
+
+const picture = `
+    #
+   2
+  B
+   \
+    H
+  `
+
+fn readings(rain: Size, twig: GapId?) -> List<Text> {
+  Chart { gutter, start } = chart.parse(picture, [rain])
+  read_all(gutter, Scene { ..start, twig }).map(gauge => "{gauge.text} {gauge.tone.name}")
+}
+
+expect readings(2, none) == ["1 ≤ 2 holding", "2 strongest"]
+expect readings(5, none) == ["3 > 2 bursting", "2 weaker"]
+expect readings(7, GapId { from: 0, side: :right }) == ["3 > 2 bursting", "spills 4 spilling"]
+
+test "a flow is written in its own gap, and a column's spills are added up" {
+  Chart { gutter, start } = chart.parse("B\n :\n  H\n /\no", [5, 9])
+  gauges = read_all(gutter, start)
+  expect gauges.map(gauge => gauge.text) == ["3", "8", "spills 3"]
+  expect layout.gap_near(gutter, gauges[0].at) == GapId { from: 0, side: :right }
+  expect layout.gap_near(gutter, gauges[1].at) == GapId { from: 1, side: :left }
+}
