@@ -94,7 +94,8 @@ canvas.aiming {
   line-height: 1.3;
 }
 
-.actions {
+.actions,
+.tools {
   display: flex;
   gap: 0.5rem;
 }
@@ -140,6 +141,77 @@ canvas.aiming {
   width: 2.2rem;
   height: 2.2rem;
 }
+
+dialog {
+  background: var(--night);
+  color: var(--paper);
+}
+
+dialog header {
+  display: flex;
+  align-items: baseline;
+  gap: 1rem;
+}
+
+dialog header button {
+  margin-left: auto;
+}
+
+.picker {
+  width: 56rem;
+  max-width: 94vw;
+}
+
+.picker .total {
+  color: var(--lamp);
+}
+
+.picker ol {
+  display: grid;
+  grid-template-columns: repeat(auto-fill, minmax(min(12rem, 45%), 1fr));
+  gap: 0.75rem;
+  margin: 0;
+  padding: 0;
+  list-style: none;
+}
+
+.picker li {
+  display: grid;
+  margin: 0;
+}
+
+.picker li button {
+  display: grid;
+  grid-template: auto 1fr auto / 1fr;
+  gap: 0.3rem;
+  padding: 0.75rem;
+  border: 1px solid transparent;
+  border-radius: var(--radius);
+  background: var(--dusk);
+  text-align: left;
+}
+
+.picker li button:is(:hover, [aria-current="true"]) {
+  border-color: var(--lamp);
+}
+
+.picker small {
+  display: flex;
+  flex-wrap: wrap;
+  justify-content: space-between;
+  color: var(--mist);
+}
+
+.thumbnail {
+  width: 100%;
+  height: auto;
+  stroke-linecap: round;
+}
+
+.gap-wide { stroke: #39a5cc; stroke-width: 22; }
+.gap-narrow { stroke: #6f9c42; stroke-width: 13; }
+.end-drain { fill: #05090e; stroke: #8d7063; stroke-width: 12; }
+.end-home { fill: var(--lamp); }
 
 @media (prefers-reduced-motion: no-preference) {
   .ending {

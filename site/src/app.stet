@@ -3,7 +3,10 @@ import icons { Icon }
 import ./board { Board }
 import ./ending { Ending }
 import ./narration
+import ./picker { Picker }
 import ./session
+
+var shows_picker = false
 
 live status = match session.aim {
   some(gap) => narration.preview(session.chart.gutter, session.voyage.scene, gap)
@@ -15,9 +18,10 @@ view Page() {
     <Masthead/>
     <div class="stage">
       <Board/>
-      if session.has_ended { <Ending/> }
+      if session.has_ended { <Ending on.browse={@shows_picker = true}/> }
     </div>
     <Controls/>
+    if @shows_picker { <Picker on.close={@shows_picker = false}/> }
   </main>
 }
 
@@ -28,6 +32,11 @@ view Masthead() {
       <p class="level-name">"{session.level_index + 1}. {session.level.name}"</p>
     </hgroup>
     <p class="tip">{session.level.tip}</p>
+    <div class="tools">
+      <button on.click={@shows_picker = true}>
+        <Icon name={icons.map}/><span>"Gutters"</span>
+      </button>
+    </div>
   </header>
 }
 

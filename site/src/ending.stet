@@ -1,18 +1,20 @@
 // The card that shows when a voyage is over.
 import icons { Icon }
+import ./logbook
 import ./rules/levels
 import ./rules/voyage
 import ./session
 
-pub view Ending() {
+pub view Ending(on.browse) {
   <section class="ending" aria-label="The voyage is over">
-    if session.is_won { <Home/> } else { <Drained/> }
+    if session.is_won { <Home on.browse={on.browse()}/> } else { <Drained/> }
   </section>
 }
 
-view Home() {
+view Home(on.browse) {
   live moves = session.voyage.moves
   live par = session.level.par
+  live is_last = session.level_index == levels.all.size - 1
 
   <Stars count={voyage.stars(@moves, @par)}/>
   <h2>"Safe home!"</h2>
@@ -20,12 +22,19 @@ view Home() {
     "{@moves.with_noun("twig move", "twig moves")}. "
     if @moves <= @par { "It can't be done in fewer." } else { "It can be done in {@par}." }
   </p>
+  if @is_last {
+    <p>
+      "That was the last gutter. You have {logbook.total_stars} of {3 * levels.all.size} stars."
+    </p>
+  }
   <div class="row">
     <button on.click={session.restart()}>"Sail again"</button>
-    if session.level_index + 1 < levels.all.size {
+    if not @is_last {
       <button class="primary" autofocus on.click={session.open_level(session.level_index + 1)}>
         "Next gutter"
       </button>
+    } else {
+      <button class="primary" autofocus on.click={on.browse()}>"See them all"</button>
     }
   </div>
 }

@@ -12,6 +12,11 @@ pub fn open_game() -> BrowserTab {
   tab
 }
 
+pub fn open_level(tab: BrowserTab, number: Int) {
+  tab.click("Gutters")
+  tab.click(css(".picker li:nth-child({number}) button"))
+}
+
 pub fn level_name(tab: BrowserTab) -> Text { tab.texts(css(".level-name"))[0] }
 
 pub fn moves(tab: BrowserTab) -> Text { tab.texts(css(".score dd"))[0] }

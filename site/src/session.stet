@@ -1,11 +1,12 @@
 // The level that's being played, and all that the player can do to it.
 import extra/undo
+import ./logbook
 import ./picture/passage { Passage }
 import ./rules/gutter { GapId }
 import ./rules/levels
 import ./rules/voyage { Turn, Voyage }
 
-pub var level_index = 0
+pub var level_index = logbook.first_unfinished()
 pub live level = levels.all[@level_index]
 pub live chart = @level.chart()
 
@@ -49,6 +50,7 @@ pub fn play(turn: Turn) {
   if @voyage.after(turn, @chart.gutter) == @voyage { return }
   @history.record(@voyage)
   take_turn(turn)
+  if @is_won { logbook.record(@level, @voyage.moves) }
   animate()
 }
 

@@ -1,0 +1,64 @@
+import test_tabs { BrowserTab, css, wait }
+import ./player { click_at, gap, level_name, open_game, open_level, wait_for_ending }
+
+with test_tabs
+
+fn win_first_level(tab: BrowserTab, wastes_a_move: Bool) {
+  open_level(tab, 1)
+  if wastes_a_move { click_at(tab, gap(2, 4, :left)) }
+  click_at(tab, gap(1, 1, :left))
+}
+
+// The total of stars, and the first two levels' results.
+fn results(tab: BrowserTab) -> List<Text> {
+  tab.click("Gutters")
+  texts = tab.texts(css(".picker .total, .picker li:nth-child(-n + 2) small"))
+  tab.click("Close")
+  texts
+}
+
+test "a better result replaces the best, and a worse one doesn't" {
+  tab = open_game()
+  expect results(tab) == ["0 of 36 stars", "Par 1", "Par 2"]
+  win_first_level(tab, true)
+  expect results(tab) == ["2 of 36 stars", "Par 1, best 2", "Par 2"]
+  win_first_level(tab, false)
+  win_first_level(tab, true)
+  expect results(tab) == ["3 of 36 stars", "Par 1, best 1", "Par 2"]
+}
+
+test "after a reload, play goes on from the first gutter that's unfinished" {
+  tab = open_game()
+  win_first_level(tab, false)
+  tab.reload()
+  expect level_name(tab) == "2. One Twig, Two Turns"
+}
+
+test "two tabs that play at once keep each other's results" {
+  (one, other) = (open_game(), open_game())
+  open_level(other, 2)
+  click_at(other, gap(1, 2, :left))
+  win_first_level(one, false)
+  other.click("Drift")
+  click_at(other, gap(2, 3, :left))
+  expect results(one) == ["6 of 36 stars", "Par 1, best 1", "Par 2, best 2"]
+  expect level_name(one) == "1. After the Storm"
+}
+
+test "changing gutters while the boat sails home leaves the new one untouched" {
+  tab = open_game()
+  win_first_level(tab, false)
+  open_level(tab, 12)
+  wait(3s)
+  expect player.shows_boat(tab, 0, 0) and tab.texts(css(".score dd")) == ["0", "4"]
+}
+
+test "a lost boat earns nothing, and a damaged logbook counts as empty" {
+  tab = open_game()
+  tab.store(:local, "logbook", "soggy")
+  tab.reload()
+  tab.click("Drift")
+  tab.click("Drift")
+  expect wait_for_ending(tab).starts_with("Down the drain")
+  expect results(tab) == ["0 of 36 stars", "Par 1", "Par 2"]
+}
