@@ -69,6 +69,9 @@ canvas {
   position: absolute;
   width: 100%;
   height: 100%;
+  outline-offset: -2px;
+  touch-action: manipulation;
+  -webkit-tap-highlight-color: transparent;
 }
 
 canvas.aiming {
@@ -89,7 +92,12 @@ canvas.aiming {
   color: #ff9a76;
 }
 
+/* Its height is fixed, so that a longer sentence doesn't resize the gutter under the pointer. */
 .outlook {
+  display: grid;
+  align-items: center;
+  height: 2.75rem;
+  overflow-y: auto;
   color: var(--mist);
   line-height: 1.3;
 }
@@ -212,6 +220,44 @@ dialog header button {
 .gap-narrow { stroke: #6f9c42; stroke-width: 13; }
 .end-drain { fill: #05090e; stroke: #8d7063; stroke-width: 12; }
 .end-home { fill: var(--lamp); }
+
+@media (max-width: 44rem) {
+  .game > header,
+  .game > footer {
+    gap: 0.3rem 0.9rem;
+    padding: 0.5rem 0.75rem;
+  }
+
+  .game > header { grid-template-columns: 1fr auto; }
+  .game > footer { grid-template-columns: auto 1fr; }
+  .level-name { font-size: 1.1rem; }
+  .tip { grid-area: 2 / span 2; font-size: 0.95rem; text-align: left; }
+  .tools { gap: 0.15rem; }
+  .score { gap: 0.6rem; }
+  .outlook { height: 3.3rem; font-size: 0.82rem; }
+  .actions { grid-column: span 2; gap: 0.3rem; }
+  .actions button { flex: 1; padding-inline: 0.3rem; }
+
+  /* Screen readers still get these labels. */
+  .tools button span {
+    position: absolute;
+    width: 1px;
+    overflow: hidden;
+    clip-path: inset(50%);
+  }
+}
+
+@media (max-height: 30rem) {
+  .game > header,
+  .game > footer {
+    gap: 0.2rem 1rem;
+    padding: 0.25rem 0.75rem;
+  }
+
+  .level-name { font-size: 1.1rem; }
+  .tip,
+  .outlook { font-size: 0.82rem; }
+}
 
 @media (prefers-reduced-motion: no-preference) {
   .ending {

@@ -2,6 +2,7 @@
 import icons { Icon }
 import ./board { Board }
 import ./ending { Ending }
+import ./keys
 import ./narration
 import ./picker { Picker }
 import ./session
@@ -9,12 +10,13 @@ import ./session
 var shows_picker = false
 
 live status = match session.aim {
-  some(gap) => narration.preview(session.chart.gutter, session.voyage.scene, gap)
+  some(gap) =>
+    narration.preview(session.chart.gutter, session.voyage.scene, gap) + board.device.prompt
   none => narration.outlook(session.chart.gutter, session.voyage.scene)
 }
 
 view Page() {
-  <main class="game dark">
+  <main class="game dark" on.keydown={keys.press(event)}>
     <Masthead/>
     <div class="stage">
       <Board/>

@@ -1,4 +1,4 @@
-// The canvas: the loop that paints it, and the pointer on it.
+// The canvas: the loop that paints it, and the ways to aim the twig on it.
 import browser
 import ./picture/camera { Camera }
 import ./picture/layout
@@ -7,14 +7,24 @@ import ./picture/point { Point }
 import ./rules/gutter { GapId }
 import ./session
 
+// A mouse aims by hovering. The others can't, so they need a second step to drop the twig.
+pub table Device | prompt: Str {
+  mouse          | ""
+  finger         | " Tap again to drop it."
+  keyboard       | " Enter drops it."
+}
+
+pub var device = Device.mouse
+var size = Point(0.0, 0.0)
+
 fn paint_frames(canvas: HTMLCanvasElement) {
   var painter: Painter? = none
   var last_frame = await Window.next_frame()
   loop {
     now = await Window.next_frame()
-    size = Point(F64(canvas.client_width), F64(canvas.client_height))
+    @size = Point(F64(canvas.client_width), F64(canvas.client_height))
     pixel_ratio = min(window.device_pixel_ratio, 2.0)
-    setup = Setup { gutter: session.chart.gutter, size, pixel_ratio }
+    setup = Setup { gutter: session.chart.gutter, size: @size, pixel_ratio }
     if painter?.setup != setup { painter = Painter.start(canvas, setup) }
     frame = Frame { passage: session.passage, aim: session.aim }
     if edit painter is some(ready) { ready.paint(frame, (now - last_frame) / 1000.0) }
@@ -27,14 +37,46 @@ fn gap_under(event: PointerEvent) -> GapId? {
   layout.gap_near(session.chart.gutter, camera.to_street(Point(event.x, event.y)))
 }
 
+fn hover(event: PointerEvent) {
+  if event.touch { return }
+  @device = :mouse
+  session.aim_at(gap_under(event))
+}
+
+fn choose(gap: GapId?) {
+  is_first_tap = @device == :finger and gap != session.aim
+  session.aim_at(gap)
+  if not is_first_tap { drop_twig() }
+}
+
+fn drop_twig() {
+  if session.aim is some(gap) { session.play(:drop(gap)) }
+}
+
+// `direction` is as it looks on the screen. The first press aims just ahead of the boat.
+pub fn nudge_aim(direction: Point) {
+  if not session.can_play { return }
+  gutter = session.chart.gutter
+  @device = :keyboard
+  Window.focus("board")
+  session.aim_at(match session.aim {
+    some(gap) => layout.next_gap(gutter, gap, Camera(gutter, @size).street_direction(direction))
+    none => gutter.gap_ids().first_where(id => id.from == session.voyage.scene.boat)
+  })
+}
+
 pub view Board() {
   <canvas
-    role="img"
-    aria-label="The gutter"
+    id="board"
+    tabindex="0"
+    role="application"
+    aria-label="The gutter. The arrow keys aim the twig, and Enter drops it."
     class.aiming={session.aim is not none}
     on.mount={await paint_frames(element)}
-    on.pointermove={session.aim_at(gap_under(event))}
-    on.pointerleave={session.aim_at(none)}
-    on.click={if gap_under(event) is some(gap) { session.play(:drop(gap)) }}
+    on.pointerdown={@device = if event.touch { :finger } else { :mouse }}
+    on.pointermove={hover(event)}
+    on.pointerleave={if not event.touch { session.aim_at(none) }}
+    on.click={choose(gap_under(event))}
+    on.keydown.enter={if not event.repeat { drop_twig() }}
   ></canvas>
 }

@@ -39,3 +39,21 @@ pub fn gap_near(gutter: Gutter, point: Point) -> GapId? {
   nearest = try gutter.gap_ids().min_by(id => (along_gap(gutter, id, 0.5) - point).length())
   if (along_gap(gutter, nearest, 0.5) - point).length() < 56.0 { nearest } else { none }
 }
+
+// The gap that an arrow key leads to. At the gutter's edge, that's the same gap.
+pub fn next_gap(gutter: Gutter, from: GapId, direction: Point) -> GapId {
+  origin = grid_place(gutter, from)
+  ahead = gutter.gap_ids().filter(id => (grid_place(gutter, id) - origin).dot(direction) > 0.0)
+  nearest = ahead.min_by(id => {
+    offset = grid_place(gutter, id) - origin
+    offset.dot(direction) + 2.0 * offset.dot(direction.across()).abs()
+  })
+
+  nearest else from
+}
+
+// The gaps' middles form a square grid, though the junctions don't.
+fn grid_place(gutter: Gutter, id: GapId) -> Point {
+  junction = gutter.junctions[id.from]
+  Point(F64(junction.column), F64(junction.lane) + F64(id.side.lane_step) / 2.0)
+}

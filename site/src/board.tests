@@ -1,0 +1,54 @@
+import test_tabs { BrowserTab, css }
+import ./player { gap, moves, open_game, outlook, pixel, wait_for_ending }
+
+with test_tabs
+
+fn touch(tab: BrowserTab, point: Point) {
+  at = pixel(tab, point)
+  tab.finger_down(css("canvas"), at.x, at.y)
+}
+
+fn tap(tab: BrowserTab, point: Point) {
+  touch(tab, point)
+  tab.finger_up()
+}
+
+test "on a phone, one tap tries a gap and a second drops the twig" {
+  tab = open_game()
+  tab.resize(360, 740)
+  expect not tab.overflows_horizontally(css("html"))
+  board = tab.bounding_box(css("canvas"))
+  tap(tab, gap(2, 2, :left))
+  tap(tab, gap(1, 1, :left))
+  expect moves(tab) == "0"
+  expect outlook(tab) == "With the twig here, the boat is home in 4 turns. Tap again to drop it."
+
+  // The longer sentence mustn't move the gap out from under the finger.
+  expect tab.bounding_box(css("canvas")) == board
+  touch(tab, gap(1, 1, :left))
+  tab.cancel_touch()
+  expect moves(tab) == "0"
+  tap(tab, gap(1, 1, :left))
+  expect wait_for_ending(tab).starts_with("Safe home! 1 twig move.")
+}
+
+test "a level can be played by the keyboard alone" {
+  tab = open_game()
+  tab.press("d")
+  expect outlook(tab) == "Left alone, the boat meets a drain in 1 turn."
+  tab.press(each("z", "r"))
+  for key in ["right", "right", "up"] { tab.press(key) }
+  expect outlook(tab) == "With the twig here, the boat is home in 4 turns. Enter drops it."
+  tab.press("enter")
+  expect wait_for_ending(tab).starts_with("Safe home! 1 twig move.")
+  tab.press("enter")
+  expect player.level_name(tab) == "2. One Twig, Two Turns"
+}
+
+test "keys do nothing to the gutter behind a dialog" {
+  tab = open_game()
+  tab.click("Gutters")
+  tab.press("d")
+  tab.press("escape")
+  expect tab.is_disabled("Undo")
+}

@@ -1,0 +1,30 @@
+// The keyboard's shortcuts.
+import widgets/shortcuts { Command }
+import ./board
+import ./picture/point { Point }
+import ./session
+
+type Action = aim(direction: Point) | drift | undo | restart
+
+const commands: List<Command<Action>> = [
+  Command { id: :aim(Point(-1.0, 0.0)), label: "Aim left", keys: "left" },
+  Command { id: :aim(Point(1.0, 0.0)), label: "Aim right", keys: "right" },
+  Command { id: :aim(Point(0.0, -1.0)), label: "Aim up", keys: "up" },
+  Command { id: :aim(Point(0.0, 1.0)), label: "Aim down", keys: "down" },
+  Command { id: :drift, label: "Drift", keys: "d" },
+  Command { id: :undo, label: "Undo", keys: "z" },
+  Command { id: :undo, label: "Undo", keys: "mod+z" },
+  Command { id: :restart, label: "Restart", keys: "r" },
+]
+
+var listener = shortcuts.Listener()
+
+pub fn press(event: KeyEvent) {
+  pressed = @listener.press(event, commands) else return
+  match pressed {
+    :aim(direction) => board.nudge_aim(direction)
+    :drift => session.play(:drift)
+    :undo => session.take_back()
+    :restart => session.restart()
+  }
+}
