@@ -2,6 +2,7 @@
 import icons { Icon }
 import ./board { Board }
 import ./ending { Ending }
+import ./hint
 import ./keys
 import ./narration
 import ./picker { Picker }
@@ -9,10 +10,17 @@ import ./session
 
 var shows_picker = false
 
-live status = match session.aim {
-  some(gap) =>
-    narration.preview(session.chart.gutter, session.voyage.scene, gap) + board.device.prompt
-  none => narration.outlook(session.chart.gutter, session.voyage.scene)
+fn status() -> Text {
+  (gutter, voyage) = (session.chart.gutter, session.voyage)
+  if session.aim is some(gap) {
+    return narration.preview(gutter, voyage.scene, gap) + board.device.prompt
+  }
+
+  if hint.verdict is some(verdict) {
+    return narration.advice(verdict, voyage.moves, session.level.par)
+  }
+
+  if hint.think.running { "Watching the water…" } else { narration.outlook(gutter, voyage.scene) }
 }
 
 view Page() {
@@ -50,8 +58,11 @@ view Controls() {
       </div>
       <div><dt>"Par"</dt><dd>{session.level.par}</dd></div>
     </dl>
-    <p class="outlook" role="status">{@status}</p>
+    <p class="outlook" role="status">{status()}</p>
     <div class="actions">
+      <button disabled={not session.can_play} on.click={hint.think()}>
+        <Icon name={icons.lightbulb}/>"Hint"
+      </button>
       <button disabled={not session.can_undo} on.click={session.restart()}>
         <Icon name={icons.rotate_ccw}/>"Restart"
       </button>

@@ -5,6 +5,9 @@ import ./player {
   wait_for_ending,
 }
 
+import ./rules/levels
+import ./rules/solving { solve }
+
 with test_tabs
 
 test "the right gap sends the boat home, and the next gutter starts afresh" {
@@ -71,4 +74,30 @@ test "pointing at a gap shows what the twig would do there, and changes nothing"
   wait(2s)
   expect outlook(tab) == "Left alone, the boat meets a drain in 2 turns."
   expect shows_water(tab, 1, 1, :left) and moves(tab) == "0"
+}
+
+test "the whole game can be played through at par" {
+  set_time_limit(180s)
+  tab = open_game()
+  tab.set_frame_rate(1)
+  for index, level in levels.all {
+    if index > 0 { tab.click("Next gutter") }
+    chart = level.chart()
+    :found(plan) = solve(chart.gutter, chart.start) else panic("there's no way home")
+    var moves_left = level.par
+    for turn in plan {
+      if turn is :drop(id) {
+        click_at(tab, layout.along_gap(chart.gutter, id, 0.5))
+        moves_left -= 1
+      } else if moves_left > 0 {
+        tab.click("Drift")
+      }
+    }
+
+    expect wait_for_ending(tab).starts_with("Safe home! {level.par} twig move")
+  }
+
+  expect tab.is_visible("That was the last gutter. You have 36 of 36 stars.")
+  tab.click("See them all")
+  expect tab.is_visible("36 of 36 stars")
 }

@@ -1,5 +1,6 @@
 // The canvas: the loop that paints it, and the ways to aim the twig on it.
 import browser
+import ./hint
 import ./picture/camera { Camera }
 import ./picture/layout
 import ./picture/painter { Frame, Painter, Setup }
@@ -26,7 +27,7 @@ fn paint_frames(canvas: HTMLCanvasElement) {
     pixel_ratio = min(window.device_pixel_ratio, 2.0)
     setup = Setup { gutter: session.chart.gutter, size: @size, pixel_ratio }
     if painter?.setup != setup { painter = Painter.start(canvas, setup) }
-    frame = Frame { passage: session.passage, aim: session.aim }
+    frame = Frame { passage: session.passage, aim: session.aim, hint: hint.gap }
     if edit painter is some(ready) { ready.paint(frame, (now - last_frame) / 1000.0) }
     last_frame = now
   }

@@ -1,10 +1,11 @@
 // The keyboard's shortcuts.
 import widgets/shortcuts { Command }
 import ./board
+import ./hint
 import ./picture/point { Point }
 import ./session
 
-type Action = aim(direction: Point) | drift | undo | restart
+type Action = aim(direction: Point) | drift | undo | restart | hint
 
 const commands: List<Command<Action>> = [
   Command { id: :aim(Point(-1.0, 0.0)), label: "Aim left", keys: "left" },
@@ -15,6 +16,7 @@ const commands: List<Command<Action>> = [
   Command { id: :undo, label: "Undo", keys: "z" },
   Command { id: :undo, label: "Undo", keys: "mod+z" },
   Command { id: :restart, label: "Restart", keys: "r" },
+  Command { id: :hint, label: "Hint", keys: "h" },
 ]
 
 var listener = shortcuts.Listener()
@@ -26,5 +28,6 @@ pub fn press(event: KeyEvent) {
     :drift => session.play(:drift)
     :undo => session.take_back()
     :restart => session.restart()
+    :hint => hint.think()
   }
 }

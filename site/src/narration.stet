@@ -1,6 +1,7 @@
 // Says in words what the picture shows.
 import ./rules/drift { Scene }
 import ./rules/gutter { GapId, Gutter }
+import ./rules/search { Verdict }
 
 pub fn outlook(gutter: Gutter, scene: Scene) -> Text {
   match gutter.junctions[scene.boat].kind {
@@ -13,6 +14,19 @@ pub fn outlook(gutter: Gutter, scene: Scene) -> Text {
 pub fn preview(gutter: Gutter, scene: Scene, aim: GapId) -> Text {
   tried = Scene { ..scene, twig: aim }
   "With the twig here, the boat {destination(gutter, tried)}.{warnings(gutter, tried)}"
+}
+
+pub fn advice(verdict: Verdict, moves_made: Int, par: Int) -> Text {
+  :found(plan) = verdict else return "There's no way home from here. Undo, or restart."
+  step = if plan.first() is some(:drop(_)) {
+    "Drop the twig in the gold ring."
+  } else {
+    "Let everything drift."
+  }
+
+  total = moves_made + plan.count(turn => turn is :drop(_))
+  otherwise = if total > par { ", or go back to make par" } else { "" }
+  "{step} You can finish in {total.with_noun("move", "moves")}{otherwise}."
 }
 
 fn destination(gutter: Gutter, scene: Scene) -> Text {

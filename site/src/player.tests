@@ -67,6 +67,6 @@ pub fn shows_water(tab: BrowserTab, column: Int, lane: Int, side: Side) -> Bool 
 }
 
 pub fn wait_for_ending(tab: BrowserTab) -> Text {
-  expect test_tabs.becomes_true(20s, () => tab.count(css(".ending")) == 1)
+  expect test_tabs.becomes_true(40s, () => tab.count(css(".ending")) == 1)
   tab.texts(css(".ending h2, .ending p")).join(" ")
 }

@@ -29,6 +29,12 @@ pub fn draw(brush: Brush, gutter: Gutter, scene: Scene) {
   for gauge in gauges.read_all(gutter, scene) { draw_gauge(brush, gauge) }
 }
 
+pub fn draw_hint(brush: Brush, at: Point) {
+  pulse = brush.seconds.floor_mod(1.0)
+  brush.faded(1.0 - pulse, () => brush.ring(at, 32.0 + 22.0 * pulse, 3.0, "#ffd84a"))
+  brush.ring(at, 32.0, 5.0, "#ffd84a")
+}
+
 fn draw_gauge(brush: Brush, gauge: Gauge) {
   (background, ink) = colors(gauge.tone)
   brush.upright(gauge.at, () => {

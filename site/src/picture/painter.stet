@@ -17,7 +17,7 @@ import ./water { Stream }
 pub data Setup { gutter: Gutter, size: Point, pixel_ratio: F64 }
 
 // What one frame shows. `aim` is a gap that the player is trying the twig in.
-pub data Frame { passage: Passage, aim: GapId? }
+pub data Frame { passage: Passage, aim: GapId?, hint: GapId? }
 
 // The scene whose water is drawn: that of the turn that's playing out, or else of the next one.
 fn Frame.scene(self) -> Scene {
@@ -73,6 +73,9 @@ pub fn Painter.paint(edit self, frame: Frame, elapsed: F64) {
   draw_leaves(@brush, @setup.gutter, frame.passage)
   draw_twig(@brush, @setup.gutter, frame)
   draw_boat_and_child(@brush, @setup.gutter, frame.passage)
+  if frame.hint is some(gap) {
+    markings.draw_hint(@brush, layout.along_gap(@setup.gutter, gap, 0.5))
+  }
 }
 
 fn Painter.lay_street(self) {

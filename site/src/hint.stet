@@ -1,0 +1,40 @@
+// Advice on the next turn, worked out from wherever the player has got to.
+import ./rules/gutter { GapId }
+import ./rules/search { Search, Verdict }
+import ./session
+
+// How long the search may run between two frames.
+const time_slice = 10ms
+
+pub var verdict: Verdict? = none
+
+pub live gap: GapId? = if @verdict is some(:found(plan)) and plan.first() is some(:drop(id)) {
+  id
+} else {
+  none
+}
+
+pub action think() {
+  skip if running
+
+  if not session.can_play { return }
+  session.aim_at(none)
+  var search = Search(session.voyage.scene)
+  var slice_start = Clock.monotonic()
+  while @verdict is none {
+    if Clock.monotonic() - slice_start > time_slice {
+      _ = await Window.next_frame()
+      slice_start = Clock.monotonic()
+    }
+
+    @verdict = search.advance(session.chart.gutter)
+  }
+}
+
+// A hint is only good for the position that it was asked in.
+task forget {
+  restart on session.level_index, session.voyage
+
+  think.stop()
+  @verdict = none
+}
