@@ -27,7 +27,8 @@ fn paint_frames(canvas: HTMLCanvasElement) {
     pixel_ratio = min(window.device_pixel_ratio, 2.0)
     setup = Setup { gutter: session.chart.gutter, size: @size, pixel_ratio }
     if painter?.setup != setup { painter = Painter.start(canvas, setup) }
-    frame = Frame { passage: session.passage, aim: session.aim, hint: hint.gap }
+    is_calm = Window.matches_media("(prefers-reduced-motion: reduce)")
+    frame = Frame { passage: session.passage, aim: session.aim, hint: hint.gap, is_calm }
     if edit painter is some(ready) { ready.paint(frame, (now - last_frame) / 1000.0) }
     last_frame = now
   }

@@ -1,4 +1,4 @@
-import test_tabs { BrowserTab, css }
+import test_tabs { BrowserTab, TestColor, css, wait }
 import ./player { gap, moves, open_game, outlook, pixel, wait_for_ending }
 
 with test_tabs
@@ -51,4 +51,22 @@ test "keys do nothing to the gutter behind a dialog" {
   tab.press("d")
   tab.press("escape")
   expect tab.is_disabled("Undo")
+}
+
+// Some pixels along the boat's dashed course.
+fn course_colors(tab: BrowserTab) -> List<TestColor> {
+  List.filled_by(
+    6,
+    i => player.color_at(tab, gap(0, 2, :left).toward(layout.corner(1, 1), 0.4 + 0.06 * F64(i))),
+  )
+}
+
+test "the picture keeps still for someone who asks for less motion" {
+  tab = open_game()
+  is_reduced = each(true, false)
+  tab.set_reduced_motion(is_reduced)
+  wait(3s)
+  before = course_colors(tab)
+  wait(500ms)
+  expect (course_colors(tab) == before) == is_reduced
 }

@@ -12,12 +12,14 @@ import ./passage { Passage, twig_pose }
 import ./point { Point }
 import ./street
 import ./water { Stream }
+import ./weather
 
 // A painter is made for one gutter on a canvas of one size.
 pub data Setup { gutter: Gutter, size: Point, pixel_ratio: F64 }
 
-// What one frame shows. `aim` is a gap that the player is trying the twig in.
-pub data Frame { passage: Passage, aim: GapId?, hint: GapId? }
+// What one frame shows. `aim` is a gap that the player is trying the twig in. In a calm frame,
+// nothing moves unless the player has moved it.
+pub data Frame { passage: Passage, aim: GapId?, hint: GapId?, is_calm: Bool }
 
 // The scene whose water is drawn: that of the turn that's playing out, or else of the next one.
 fn Frame.scene(self) -> Scene {
@@ -61,20 +63,25 @@ pub fn Painter.start(canvas: HTMLCanvasElement, setup: Setup) -> Painter? {
   }
 }
 
+// `elapsed` is the seconds since the last frame.
 pub fn Painter.paint(edit self, frame: Frame, elapsed: F64) {
+  gutter = @setup.gutter
   scene = frame.scene()
-  splits = scene.water(@setup.gutter)
-  @brush.seconds += elapsed
+  splits = scene.water(gutter)
+  if not frame.is_calm { @brush.seconds += elapsed }
   for edit stream in @streams { stream.follow(splits, elapsed) }
 
-  water.draw(@brush, @setup.gutter, @streams)
+  water.draw(@brush, gutter, @streams)
   @lay_street()
-  if not scene.is_over(@setup.gutter) { markings.draw(@brush, @setup.gutter, scene) }
-  draw_leaves(@brush, @setup.gutter, frame.passage)
-  draw_twig(@brush, @setup.gutter, frame)
-  draw_boat_and_child(@brush, @setup.gutter, frame.passage)
+  weather.draw_spills(@brush, gutter, splits)
+  if not scene.is_over(gutter) { markings.draw(@brush, gutter, scene) }
+  draw_leaves(@brush, gutter, frame.passage)
+  draw_twig(@brush, gutter, frame)
+  weather.draw_splashes(@brush, gutter, splits, frame.passage)
+  draw_boat_and_child(@brush, gutter, frame.passage)
+  if not frame.is_calm { weather.draw_rain(@brush) }
   if frame.hint is some(gap) {
-    markings.draw_hint(@brush, layout.along_gap(@setup.gutter, gap, 0.5))
+    markings.draw_hint(@brush, layout.along_gap(gutter, gap, 0.5))
   }
 }
 

@@ -24,7 +24,7 @@ pub fn Passage.seconds(self, gutter: Gutter) -> F64 {
   if @after.is_over(gutter) { 1.5 } else if @moves_twig() { 0.8 } else { 0.6 }
 }
 
-fn Passage.moves_twig(self) -> Bool { @before.twig != @after.twig }
+pub fn Passage.moves_twig(self) -> Bool { @before.twig != @after.twig }
 
 // Goes smoothly from 0 to 1 during one part of the turn.
 fn Passage.between(self, start: F64, end: F64) -> F64 {
