@@ -44,9 +44,11 @@ pub view Picker(on.close) {
 }
 
 view Thumbnail(gutter: Gutter) {
-  middle = layout.junction_point(gutter, layout.home(gutter)).x / 2.0
+  lanes = gutter.junctions.map(junction => junction.lane).max() else 0
+  top = F64(lanes) * layout.lane_width / 2.0 - 270.0
+  left = layout.junction_point(gutter, layout.home(gutter)).x / 2.0 - 620.0
 
-  <svg class="thumbnail" viewBox="{middle - 620.0} -50 1240 540" aria-hidden="true">
+  <svg class="thumbnail" viewBox="{left} {top} 1240 540" aria-hidden="true">
     for i, id in gutter.gap_ids() key i {
       from = layout.along_gap(gutter, id, 0.0)
       to = layout.along_gap(gutter, id, 1.0)

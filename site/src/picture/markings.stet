@@ -24,8 +24,7 @@ table route_color(end: Kind) -> Str {
   :home  => "#ffd84a"
 }
 
-pub fn draw(brush: Brush, gutter: Gutter, scene: Scene) {
-  draw_forecast(brush, gutter, scene.forecast(gutter))
+pub fn draw_gauges(brush: Brush, gutter: Gutter, scene: Scene) {
   for gauge in gauges.read_all(gutter, scene) { draw_gauge(brush, gauge) }
 }
 
@@ -51,7 +50,7 @@ fn draw_gauge(brush: Brush, gauge: Gauge) {
 }
 
 // `scenes` is a forecast, which begins with how things are now.
-fn draw_forecast(brush: Brush, gutter: Gutter, scenes: [Scene]) {
+pub fn draw_forecast(brush: Brush, gutter: Gutter, scenes: [Scene]) {
   for number in 0..scenes[0].leaves.size { draw_leaf_course(brush, gutter, scenes, number) }
 
   route = scenes.map(scene => layout.junction_point(gutter, scene.boat))

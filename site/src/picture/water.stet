@@ -8,7 +8,8 @@ import ./paving
 import ./point { Point, scatter }
 
 const mud = "#141a22"
-const dry_bed = "#27343c"
+const bank = "#27343c"
+const sand = "#5d5546"
 const puddle_color = "#1f7099"
 
 // The water that shows in one gap. It swells and ebbs toward the true flow, and doesn't jump.
@@ -27,10 +28,12 @@ pub fn draw(brush: Brush, gutter: Gutter, streams: [Stream]) {
     brush.line(
       ends(gutter, stream.gap),
       paving.breadth(gutter.gap(stream.gap).width) + 6.0,
-      dry_bed,
+      bank,
     )
   }
 
+  // A sandy bed shows where a gap runs even when it's dry.
+  for stream in streams { brush.line(ends(gutter, stream.gap), 12.0, sand) }
   draw_puddles(brush, gutter, least, most)
 
   // The strongest currents are drawn last, so that they run unbroken through the junctions.
