@@ -16,6 +16,7 @@ pub table Device | prompt: Str {
 }
 
 pub var device = Device.mouse
+var pressed: GapId? = none
 var size = Point(0.0, 0.0)
 
 fn paint_frames(canvas: HTMLCanvasElement) {
@@ -45,7 +46,15 @@ fn hover(event: PointerEvent) {
   session.aim_at(gap_under(event))
 }
 
-fn choose(gap: GapId?) {
+fn press(event: PointerEvent) {
+  @device = if event.touch { :finger } else { :mouse }
+  @pressed = if event.button == 0 { gap_under(event) } else { none }
+}
+
+// Sliding off a gap before letting go calls the move off.
+fn release(event: PointerEvent) {
+  gap = gap_under(event)
+  if @pressed.take() != gap { return }
   is_first_tap = @device == :finger and gap != session.aim
   session.aim_at(gap)
   if not is_first_tap { drop_twig() }
@@ -75,10 +84,10 @@ pub view Board() {
     aria-label="The gutter. The arrow keys aim the twig, and Enter drops it."
     class.aiming={session.aim is not none}
     on.mount={await paint_frames(element)}
-    on.pointerdown={@device = if event.touch { :finger } else { :mouse }}
+    on.pointerdown={press(event)}
     on.pointermove={hover(event)}
     on.pointerleave={if not event.touch { session.aim_at(none) }}
-    on.click={choose(gap_under(event))}
+    on.pointerup={release(event)}
     on.keydown.enter={if not event.repeat { drop_twig() }}
   ></canvas>
 }

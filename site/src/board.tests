@@ -32,6 +32,16 @@ test "on a phone, one tap tries a gap and a second drops the twig" {
   expect wait_for_ending(tab).starts_with("Safe home! 1 twig move.")
 }
 
+test "a press that slides to another gap is no move, and nor is a right click" {
+  tab = open_game()
+  player.point_at(tab, gap(1, 1, :left))
+  tab.pointer_down()
+  player.point_at(tab, gap(2, 2, :left))
+  tab.pointer_up()
+  tab.right_click(css("canvas"))
+  expect moves(tab) == "0" and tab.is_disabled("Undo")
+}
+
 test "a level can be played by the keyboard alone" {
   tab = open_game()
   tab.press("d")
