@@ -165,6 +165,38 @@ dialog header button {
   margin-left: auto;
 }
 
+.help {
+  width: 40rem;
+  max-width: 94vw;
+}
+
+.help .legend {
+  display: grid;
+  grid-template-columns: auto 1fr;
+  gap: 0.8rem 1rem;
+  margin-block: 1rem;
+}
+
+.legend dt {
+  text-align: center;
+  white-space: nowrap;
+}
+
+/* These match the gauges that picture/markings.stet draws. */
+.gauge {
+  display: inline-block;
+  margin-inline: 0.1rem;
+  padding: 0.1rem 0.55rem;
+  border-radius: 1rem;
+  font-weight: 700;
+}
+
+.strongest { background: #e6f8ff; color: #0b3650; }
+.weaker { background: #0e3f5c; color: #bfe3f5; }
+.holding { background: #f7c065; color: #3d1f05; }
+.bursting { background: #c92f22; color: #fff; }
+.spilling { background: #15608a; color: #fff; }
+
 .picker {
   width: 56rem;
   max-width: 94vw;

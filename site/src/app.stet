@@ -2,6 +2,7 @@
 import icons { Icon }
 import ./board { Board }
 import ./ending { Ending }
+import ./help { Help }
 import ./hint
 import ./keys
 import ./narration
@@ -9,6 +10,7 @@ import ./picker { Picker }
 import ./session
 
 var shows_picker = false
+var shows_help = false
 
 fn status() -> Text {
   (gutter, voyage) = (session.chart.gutter, session.voyage)
@@ -32,6 +34,7 @@ view Page() {
     </div>
     <Controls/>
     if @shows_picker { <Picker on.close={@shows_picker = false}/> }
+    if @shows_help { <Help on.close={@shows_help = false}/> }
   </main>
 }
 
@@ -43,6 +46,9 @@ view Masthead() {
     </hgroup>
     <p class="tip">{session.level.tip}</p>
     <div class="tools">
+      <button class="ghost" on.click={@shows_help = true}>
+        <Icon name={icons.book_open}/><span>"Rules"</span>
+      </button>
       <button on.click={@shows_picker = true}>
         <Icon name={icons.map}/><span>"Gutters"</span>
       </button>

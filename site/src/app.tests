@@ -76,6 +76,15 @@ test "pointing at a gap shows what the twig would do there, and changes nothing"
   expect shows_water(tab, 1, 1, :left) and moves(tab) == "0"
 }
 
+test "reading the rules doesn't disturb the voyage" {
+  tab = open_game()
+  click_at(tab, gap(2, 4, :left))
+  tab.click("Rules")
+  expect tab.has_text(role(:dialog), "A wide gap holds 8, and a narrow, mossy one holds 3.")
+  tab.press("escape")
+  expect tab.count(role(:dialog)) == 0 and moves(tab) == "1"
+}
+
 test "the whole game can be played through at par" {
   set_time_limit(180s)
   tab = open_game()

@@ -5,16 +5,15 @@ import ./hint
 import ./picture/point { Point }
 import ./session
 
-type Action = aim(direction: Point) | drift | undo | restart | hint
+pub type Action = aim(direction: Point) | drift | undo | restart | hint
 
-const commands: List<Command<Action>> = [
+pub const commands: List<Command<Action>> = [
   Command { id: :aim(Point(-1.0, 0.0)), label: "Aim left", keys: "left" },
   Command { id: :aim(Point(1.0, 0.0)), label: "Aim right", keys: "right" },
   Command { id: :aim(Point(0.0, -1.0)), label: "Aim up", keys: "up" },
   Command { id: :aim(Point(0.0, 1.0)), label: "Aim down", keys: "down" },
   Command { id: :drift, label: "Drift", keys: "d" },
   Command { id: :undo, label: "Undo", keys: "z" },
-  Command { id: :undo, label: "Undo", keys: "mod+z" },
   Command { id: :restart, label: "Restart", keys: "r" },
   Command { id: :hint, label: "Hint", keys: "h" },
 ]

@@ -74,7 +74,10 @@ pub fn Painter.paint(edit self, frame: Frame, elapsed: F64) {
   water.draw(@brush, gutter, @streams)
   @lay_street()
   weather.draw_spills(@brush, gutter, splits)
-  if not scene.is_over(gutter) { markings.draw_forecast(@brush, gutter, scene.forecast(gutter)) }
+  if not scene.is_over(gutter) {
+    markings.draw_forecast(@brush, gutter, scene.forecast(gutter))
+  }
+
   draw_leaves(@brush, gutter, frame.passage)
   if not scene.is_over(gutter) { markings.draw_gauges(@brush, gutter, scene) }
   draw_twig(@brush, gutter, frame)

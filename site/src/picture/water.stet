@@ -25,11 +25,7 @@ pub fn draw(brush: Brush, gutter: Gutter, streams: [Stream]) {
   brush.pen.fill_style = mud
   brush.pen.fill_rect(least.x, least.y, most.x - least.x, most.y - least.y)
   for stream in streams {
-    brush.line(
-      ends(gutter, stream.gap),
-      paving.breadth(gutter.gap(stream.gap).width) + 6.0,
-      bank,
-    )
+    brush.line(ends(gutter, stream.gap), paving.breadth(gutter.gap(stream.gap).width) + 6.0, bank)
   }
 
   // A sandy bed shows where a gap runs even when it's dry.

@@ -18,7 +18,10 @@ pub fn draw_rain(brush: Brush) {
   for drop in 0..raindrops {
     lives = brush.seconds * 0.8 + scatter(drop, 0)
     (life, age) = (lives.to_int_clamped(), lives.floor_mod(1.0))
-    at = least + Point((most.x - least.x) * scatter(drop, life + 1), (most.y - least.y) * scatter(life, drop + 99))
+    at = least + Point(
+      (most.x - least.x) * scatter(drop, life + 1),
+      (most.y - least.y) * scatter(life, drop + 99),
+    )
     if age < falling {
       tip = at + sky * (1.0 - age / falling)
       brush.line([tip, tip + sky * 0.16], 1.2, "#dcefff55")
@@ -50,7 +53,10 @@ pub fn draw_spills(brush: Brush, gutter: Gutter, water: [Split]) {
 
 // The twig splashes as it lands, and so does each dam that bursts.
 pub fn draw_splashes(brush: Brush, gutter: Gutter, water: [Split], passage: Passage) {
-  if passage.moves_twig() { draw_splash(brush, passage.twig(gutter).at, 50.0, passage.progress * 1.6) }
+  if passage.moves_twig() {
+    draw_splash(brush, passage.twig(gutter).at, 50.0, passage.progress * 1.6)
+  }
+
   for id in gutter.gap_ids() {
     if water[id.from].current(id.side).bursts {
       draw_splash(brush, layout.along_gap(gutter, id, 0.5), 90.0, passage.progress)
