@@ -8,6 +8,7 @@ import ./keys
 import ./narration
 import ./picker { Picker }
 import ./session
+import ./sound
 
 var shows_picker = false
 var shows_help = false
@@ -46,6 +47,13 @@ view Masthead() {
     </hgroup>
     <p class="tip">{session.level.tip}</p>
     <div class="tools">
+      <button
+        class="ghost"
+        aria-label={if sound.is_on { "Mute" } else { "Unmute" }}
+        on.click={sound.toggle()}
+      >
+        <Icon name={if sound.is_on { icons.volume_2 } else { icons.volume_x }}/>
+      </button>
       <button class="ghost" on.click={@shows_help = true}>
         <Icon name={icons.book_open}/><span>"Rules"</span>
       </button>

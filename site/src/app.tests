@@ -85,6 +85,19 @@ test "reading the rules doesn't disturb the voyage" {
   expect tab.count(role(:dialog)) == 0 and moves(tab) == "1"
 }
 
+test "the sound stays off after a reload" {
+  tab = open_game()
+  tab.click("Mute")
+  tab.reload()
+  tab.click("Unmute")
+  expect tab.is_visible("Mute")
+}
+
+test "random play doesn't break the page" {
+  set_time_limit(120s)
+  open_game().run_random_steps(40)
+}
+
 test "the whole game can be played through at par" {
   set_time_limit(180s)
   tab = open_game()

@@ -5,6 +5,8 @@ import ./picture/passage { Passage }
 import ./rules/gutter { GapId }
 import ./rules/levels
 import ./rules/voyage { Turn, Voyage }
+import ./sound
+import ./tunes
 
 pub var level_index = logbook.first_unfinished()
 pub live level = levels.all[@level_index]
@@ -57,6 +59,7 @@ pub fn play(turn: Turn) {
 fn take_turn(turn: Turn) {
   next = @voyage.after(turn, @chart.gutter)
   @passage = Passage { before: @voyage.scene, after: next.scene }
+  sound.play(tunes.cues(@chart.gutter, @voyage.scene, next.scene))
   @voyage = next
 }
 
