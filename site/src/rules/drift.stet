@@ -30,6 +30,14 @@ fn Scene.dams(self, junction_count: Size) -> List<Dams> {
 
 pub fn Scene.water(self, gutter: Gutter) -> List<Split> {
   claim result.size == gutter.junctions.size
+  // Nothing can be carried through the twig, or through a dam that's strong enough.
+  claim every from in 0..result.size {
+    every side: Side {
+      id = GapId { from, side }
+      units = result[from].current(side).flow
+      units == 0 or (@twig != id and units > @dam_size(id))
+    }
+  }
 
   flow.work_out(gutter, @dams(gutter.junctions.size), @twig)
 }
