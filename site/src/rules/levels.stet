@@ -11,7 +11,7 @@ pub fn Level.chart(self) -> Chart {
 pub const all: List<Level> = [
   Level {
     name: "After the Storm",
-    tip: "The boat takes the most water, and its own left on a tie. Pick the gap before the drain to drop the twig there.",
+    tip: "The boat is heading for the drain! Pick a gap on its dashed course, and block it with the twig.",
     par: 1,
     rain: [3, 6, 2],
     picture: `
@@ -132,7 +132,7 @@ pub const all: List<Level> = [
   },
   Level {
     name: "Wait for It",
-    tip: "Shut the boat's only way out, and it waits while the leaves go ahead.",
+    tip: "Cut off the water behind the boat, and it sits aground while the leaves go ahead.",
     par: 2,
     rain: [9],
     picture: `

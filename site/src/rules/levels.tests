@@ -18,6 +18,42 @@ test "the search sails each level home in exactly its par" {
   expect best.moves == level.par
 }
 
+// Whether some turn of a level's best voyage fits a description of its scenes, before and after.
+fn happens(name: Str, fits: fn(Gutter, Scene, Scene) -> Bool) -> Bool {
+  level = all.first_where(it => it.name == name) else panic("there's no such level")
+  Chart { gutter, start } = level.chart()
+  :found(plan) = solve(gutter, start) else return false
+  var voyage = Voyage { scene: start }
+  for turn in plan {
+    next = voyage.after(turn, gutter)
+    if fits(gutter, voyage.scene, next.scene) { return true }
+    voyage = next
+  }
+
+  false
+}
+
+test "the tricks that the tips describe are in the best voyages" {
+  for name in ["Breaking Point", "Old Dam, New Dam", "Home by Lamplight"] {
+    expect happens(
+      name,
+      (gutter, before, after) => gutter.gap_ids()
+        .any(id => after.dam_size(id) < before.dam_size(id)),
+    )
+  }
+
+  expect happens(
+    "Stronger Together",
+    (gutter, _, after) => gutter.gap_ids().any(id => after.dam_size(id) == 4),
+  )
+  expect happens(
+    "Wait for It",
+    (gutter, before, after) => after.water(gutter)[after.boat].arriving == 0
+      and after.boat == before.boat
+      and after.leaves != before.leaves,
+  )
+}
+
 // A plain check on the search: it tries every gap, at every moment, with each move that's left.
 fn can_sail(gutter: Gutter, start: Scene, moves: Int) -> Bool {
   var reached = Set.of(start.forecast(gutter))
