@@ -67,8 +67,9 @@ panics is only tested.
 - Reading the levels, the forecast, the hints' search and the stars. Each par is reached by the
   search, and a separate, exhaustive one finds no shorter way.
 - The page. Tests play all twelve levels by mouse and the first by touch and by keys, and read back
-  the words, scores and saved results. On the canvas they check pixels for the boat, the water and
-  the hint. The figures there are checked before they're drawn, and the rest by eye.
+  the words, scores and saved results. On the canvas they check pixels for the boat, its course, the
+  water, the strongest branch and the hint. The figures there are checked before they're drawn, and
+  the rest by eye.
 - Which sounds a turn makes. Nobody has listened to them.
 
 ## The code

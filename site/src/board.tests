@@ -80,3 +80,24 @@ test "the picture keeps still for someone who asks for less motion" {
   wait(500ms)
   expect (course_colors(tab) == before) == is_reduced
 }
+
+fn has_white_gauge(tab: BrowserTab, middle: Point) -> Bool {
+  player.color_at(tab, middle + Point(-7.5, 0.0)).r > 200
+}
+
+fn has_gold_dashes(tab: BrowserTab, from: Point, to: Point) -> Bool {
+  colors = List.filled_by(6, i => player.color_at(tab, from.toward(to, 0.4 + 0.06 * F64(i))))
+  colors.any(color => color.r > 240 and color.g > 190 and color.b < 110)
+}
+
+test "the gauges and the boat's course follow the gap that's being tried" {
+  tab = open_game()
+  (left, right) = (gap(1, 1, :left), gap(1, 1, :right))
+  wait(1s)
+  expect has_white_gauge(tab, left) and not has_white_gauge(tab, right)
+  expect not has_gold_dashes(tab, right, layout.corner(2, 2))
+
+  player.point_at(tab, left)
+  wait(1s)
+  expect has_white_gauge(tab, right) and has_gold_dashes(tab, right, layout.corner(2, 2))
+}
