@@ -30,6 +30,7 @@ fn Scene.dams(self, junction_count: Size) -> List<Dams> {
 
 pub fn Scene.water(self, gutter: Gutter) -> List<Split> {
   claim result.size == gutter.junctions.size
+
   // Nothing can be carried through the twig, or through a dam that's strong enough.
   claim every from in 0..result.size {
     every side: Side {

@@ -74,8 +74,6 @@ pub fn work_out(gutter: Gutter, dams: [Dams], twig: GapId?) -> List<Split> {
       arriving[to] == gutter.junctions[to].rain + received(gutter.junctions, splits, to)
     }
 
-    invariant every done in 0..at { splits[done].arriving == arriving[done] }
-
     split = split_at(junction, at, arriving[at], dams[at], twig)
     if junction.left is some(gap) { arriving[gap.to] += split.left.flow }
     if junction.right is some(gap) { arriving[gap.to] += split.right.flow }

@@ -14,6 +14,7 @@ pub fn Voyage.after(self, turn: Turn, gutter: Gutter) -> Voyage {
   claim if @scene.is_over(gutter) { result == self }
   claim if turn is :drop(gap) and not @scene.is_over(gutter) { result.scene.twig == gap }
   claim if turn == :drift { result.scene.twig == @scene.twig }
+
   // The twig is moved first, so that everything travels on the new flow.
   claim if not @scene.is_over(gutter) {
     result.scene == Scene { ..@scene, twig: result.scene.twig }.drifted(gutter)
