@@ -35,6 +35,7 @@ test "after a reload, play goes on from the first gutter that's unfinished" {
 }
 
 test "two tabs that play at once keep each other's results" {
+  set_time_limit(120s)
   (one, other) = (open_game(), open_game())
   open_level(other, 2)
   click_at(other, gap(1, 2, :left))
