@@ -34,6 +34,19 @@ fn share(water: Size, left_room: Size, right_room: Size) -> (Size, Size) {
 
 fn Branch.holds_back(self, pressure: Size) -> Bool { @leaves > 0 and pressure <= @leaves }
 
+// Even sharing, said apart from the sums in `share`. Only one pair of flows fits it.
+spec fn is_even_share(water: Int, left_room: Int, right_room: Int, left: Int, right: Int) -> Bool {
+  left <= left_room
+    and right <= right_room
+    and left + right == min(water, left_room + right_room)
+    and (if left < left_room { right <= left })
+    and (if right < right_room { left <= right + 1 })
+}
+
+spec fn open_room(branch: Branch, current: Current) -> Int {
+  if branch.leaves > 0 and not current.bursts { 0 } else { branch.room }
+}
+
 spec fn obeys_dam(branch: Branch, current: Current) -> Bool {
   current.bursts == (branch.leaves > 0 and current.pressure > branch.leaves)
     and (if current.bursts { current.flow > branch.leaves })
@@ -44,10 +57,22 @@ spec fn is_full(branch: Branch, current: Current) -> Bool {
   current.flow == branch.room or (branch.leaves > 0 and not current.bursts)
 }
 
+// The whole rule for an open junction. The water presses as if there were no dams, the weak ones
+// burst, and it's then shared among the gaps that are open.
+pub spec fn is_division(split: Split, left: Branch, right: Branch) -> Bool {
+  (left_open, right_open) = (open_room(left, split.left), open_room(right, split.right))
+  split.drained == 0
+    and is_even_share(
+      split.arriving, left.room, right.room, split.left.pressure, split.right.pressure,
+    )
+    and obeys_dam(left, split.left)
+    and obeys_dam(right, split.right)
+    and is_even_share(split.arriving, left_open, right_open, split.left.flow, split.right.flow)
+}
+
 pub fn divide(arriving: Size, left: Branch, right: Branch) -> Split {
-  claim result.arriving == arriving and result.drained == 0
+  claim result.arriving == arriving and is_division(result, left, right)
   claim result.left.flow <= left.room and result.right.flow <= right.room
-  claim obeys_dam(left, result.left) and obeys_dam(right, result.right)
 
   // Water spills only when it has nowhere else to go.
   claim if result.spilled > 0 { is_full(left, result.left) and is_full(right, result.right) }
@@ -70,6 +95,17 @@ pub fn divide(arriving: Size, left: Branch, right: Branch) -> Split {
 
 fn Branch.carry(self, flow: Size, pressure: Size) -> Current {
   Current { flow, pressure, bursts: @leaves > 0 and flow > 0 }
+}
+
+// The flow against a dam is what its gap would carry if the junction had no dams.
+pub proof fn pressure_is_the_undammed_flow(
+  arriving: Size,
+  left: Branch,
+  right: Branch,
+  side: Side,
+) {
+  claim divide(arriving, left, right).current(side).pressure
+    == divide(arriving, Branch { room: left.room }, Branch { room: right.room }).current(side).flow
 }
 
 pub fn drain(arriving: Size) -> Split { Split { arriving, drained: arriving } }

@@ -41,6 +41,12 @@ test "of two dams, the weaker can burst alone" {
   expect flows(split) == (0, 3, 1)
 }
 
+test "the water that one dam turns aside doesn't press on the other" {
+  split = divide(4, dam(3), dam(2))
+  expect split.right == Current { flow: 0, pressure: 2 }
+  expect flows(split) == (0, 0, 4)
+}
+
 test "sharing is the same as dealing out units in turn" (water: u8, left_room: u8, right_room: u8) {
   var left = 0, right = 0
   for _ in 0..water {
