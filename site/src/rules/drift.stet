@@ -29,7 +29,20 @@ fn Scene.dams(self, junction_count: Size) -> List<Dams> {
 }
 
 pub fn Scene.water(self, gutter: Gutter) -> List<Split> {
-  claim result.size == gutter.junctions.size
+  claim flow.is_balanced(gutter, result)
+  claim every from in 0..result.size {
+    dams = Dams {
+      left: @dam_size(GapId { from, side: :left }),
+      right: @dam_size(GapId { from, side: :right }),
+    }
+    flow.is_split_at(gutter.junctions[from], from, dams, @twig, result[from])
+  }
+
+  // No water vanishes: all the rain ends up in a drain, in the puddle or over the curb.
+  claim result.sum(split => split.drained + split.spilled) == gutter.junctions.sum(junction => junction.rain)
+  claim every at in 0..result.size {
+    if gutter.junctions[at].kind == :open { result[at].drained == 0 }
+  }
 
   // Nothing can be carried through the twig, or through a dam that's strong enough.
   claim every from in 0..result.size {

@@ -1,5 +1,5 @@
 // Works out every current in a gutter.
-import ./fork { Branch, Side, Split }
+import ./fork { Branch, Current, Side, Split }
 import ./gutter { Gap, GapId, Gutter, Junction }
 
 // How many leaves are lodged in each of the gaps that lead out of one junction.
@@ -34,6 +34,42 @@ spec fn received(junctions: [Junction], splits: [Split], at: Int) -> Int {
   received(junctions, splits[..last], at) + sent(junctions[last], splits[last], at)
 }
 
+// A Split accounts for all that arrives. This says that nothing is lost or gained on the way.
+pub spec fn is_balanced(gutter: Gutter, splits: [Split]) -> Bool {
+  splits.size == gutter.junctions.size and every at in 0..splits.size {
+    splits[at].arriving == gutter.junctions[at].rain + received(gutter.junctions, splits, at)
+  }
+}
+
+// The room in a gap, with README.md's numbers and apart from the code that looks it up.
+spec fn room(junction: Junction, id: GapId, twig: GapId?) -> Size {
+  gap = junction.gap(id.side) else return 0
+  if twig == id { 0 } else if gap.width == :narrow { 3 } else { 8 }
+}
+
+// A drain or the puddle takes all that arrives, and any other junction divides all of it.
+pub spec fn is_split_at(
+  junction: Junction,
+  at: Size,
+  dams: Dams,
+  twig: GapId?,
+  split: Split,
+) -> Bool {
+  if junction.kind != :open {
+    return split.drained == split.arriving
+      and split.left == Current {}
+      and split.right == Current {}
+  }
+
+  left = Branch { room: room(junction, GapId { from: at, side: :left }, twig), leaves: dams.left }
+  right = Branch {
+    room: room(junction, GapId { from: at, side: :right }, twig),
+    leaves: dams.right,
+  }
+
+  fork.is_division(split, left, right)
+}
+
 // No water passes stone, the twig or a dam that holds, and a dam that bursts has more flow than
 // leaves.
 pub spec fn respects(
@@ -53,12 +89,13 @@ pub spec fn respects(
 // Returns what the water does at each junction.
 pub fn work_out(gutter: Gutter, dams: [Dams], twig: GapId?) -> List<Split> {
   require dams.size == gutter.junctions.size
-  claim result.size == gutter.junctions.size
-
-  // A Split accounts for all that arrives. This says that nothing is lost or gained on the way.
+  claim is_balanced(gutter, result)
   claim every at in 0..result.size {
-    result[at].arriving == gutter.junctions[at].rain + received(gutter.junctions, result, at)
+    is_split_at(gutter.junctions[at], at, dams[at], twig, result[at])
   }
+
+  claim result.sum(split => split.drained + split.spilled)
+    == gutter.junctions.sum(junction => junction.rain)
 
   claim every from in 0..result.size {
     every side: Side {
@@ -73,6 +110,10 @@ pub fn work_out(gutter: Gutter, dams: [Dams], twig: GapId?) -> List<Split> {
     invariant every to in 0..arriving.size {
       arriving[to] == gutter.junctions[to].rain + received(gutter.junctions, splits, to)
     }
+
+    // The water that hasn't left yet is waiting at the junctions that are still to come.
+    invariant splits.sum(it => it.drained + it.spilled) + arriving[at..].sum()
+      == gutter.junctions.sum(it => it.rain)
 
     split = split_at(junction, at, arriving[at], dams[at], twig)
     if junction.left is some(gap) { arriving[gap.to] += split.left.flow }

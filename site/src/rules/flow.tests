@@ -25,6 +25,12 @@ test "the twig turns the water aside, and what won't fit spills" {
   expect splits.map(split => split.spilled) == [6, 0, 0, 0]
 }
 
+test "a flood spills over the curb, and only a drain drains any of it" {
+  splits = work_out(round_a_cobble(40), no_dams, none)
+  expect splits.map(split => split.spilled) == [29, 0, 0, 0]
+  expect splits.map(split => split.drained) == [0, 0, 0, 11]
+}
+
 test "all the rain is drained or spilled" (rain: u8, leaves: u8, from: u8, side: Side) {
   dams = List.filled(4, Dams { left: leaves % 4 })
   splits = work_out(round_a_cobble(rain), dams, GapId { from: from % 4, side })
