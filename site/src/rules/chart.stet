@@ -8,7 +8,7 @@ import ./drift { Leaf, Scene }
 import ./fork { Side }
 import ./gutter { Gap, GapId, Gutter, Junction, Kind }
 
-pub data Chart { gutter: Gutter, start: Scene }
+pub data Chart { gutter: Gutter, start: Scene } where start.fits(gutter)
 
 pub type ChartError = unknown_mark | loose_gap | no_boat | wrong_rain
 

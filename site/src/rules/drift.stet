@@ -9,16 +9,31 @@ pub type Leaf = afloat(at: Size) | lodged(gap: GapId)
 // Where everything is. `boat` is a junction, and the twig is none until it's first dropped.
 pub data Scene { boat: Size, leaves: List<Leaf> = [], twig: GapId? = none }
 
+// Everything is somewhere in this gutter, and every dam is in a narrow gap.
+pub fn Scene.fits(self, gutter: Gutter) -> Bool {
+  @boat < gutter.junctions.size and @leaves.all(leaf => leaf.fits(gutter))
+}
+
+fn Leaf.fits(self, gutter: Gutter) -> Bool {
+  match self {
+    :afloat(at) => at < gutter.junctions.size
+    :lodged(id) => id.from < gutter.junctions.size
+      and gutter.junctions[id.from].gap(id.side) is some(gap)
+      and gap.width == :narrow
+  }
+}
+
 pub fn Scene.dam_size(self, id: GapId) -> Size { @leaves.count(leaf => leaf == :lodged(id)) }
 
-fn Scene.dams(self, junction_count: Size) -> List<Dams> {
-  claim result.size == junction_count
-  claim every from in 0..junction_count {
+fn Scene.dams(self, gutter: Gutter) -> List<Dams> {
+  proved require @fits(gutter)
+  claim result.size == gutter.junctions.size
+  claim every from in 0..result.size {
     result[from].left == @dam_size(GapId { from, side: :left })
       and result[from].right == @dam_size(GapId { from, side: :right })
   }
 
-  var dams = List.filled(junction_count, Dams {})
+  var dams = List.filled(gutter.junctions.size, Dams {})
   for leaf in @leaves {
     if leaf is :lodged(id) {
       if id.side == :left { dams[id.from].left += 1 } else { dams[id.from].right += 1 }
@@ -29,17 +44,21 @@ fn Scene.dams(self, junction_count: Size) -> List<Dams> {
 }
 
 pub fn Scene.water(self, gutter: Gutter) -> List<Split> {
+  require @fits(gutter)
+  claim never panics
   claim flow.is_balanced(gutter, result)
   claim every from in 0..result.size {
     dams = Dams {
       left: @dam_size(GapId { from, side: :left }),
       right: @dam_size(GapId { from, side: :right }),
     }
+
     flow.is_split_at(gutter.junctions[from], from, dams, @twig, result[from])
   }
 
   // No water vanishes: all the rain ends up in a drain, in the puddle or over the curb.
-  claim result.sum(split => split.drained + split.spilled) == gutter.junctions.sum(junction => junction.rain)
+  claim result.sum(split => split.drained + split.spilled)
+    == gutter.junctions.sum(junction => junction.rain)
   claim every at in 0..result.size {
     if gutter.junctions[at].kind == :open { result[at].drained == 0 }
   }
@@ -53,7 +72,7 @@ pub fn Scene.water(self, gutter: Gutter) -> List<Split> {
     }
   }
 
-  flow.work_out(gutter, @dams(gutter.junctions.size), @twig)
+  flow.work_out(gutter, @dams(gutter), @twig)
 }
 
 // The brief's rule for floating things, written out apart from the code that follows it.
@@ -111,6 +130,9 @@ fn carry_leaf(gutter: Gutter, water: [Split], leaf: Leaf) -> Leaf {
 // Everything moves at once, on the same water. So a boat slips through a narrow gap ahead of the
 // leaves that float beside it, and a new dam isn't pressed until the next turn.
 pub fn Scene.drifted(self, gutter: Gutter) -> Scene {
+  require @fits(gutter)
+  claim never panics
+  claim result.fits(gutter)
   claim result.twig == @twig and result.leaves.size == @leaves.size
   claim is_boat_step(gutter, @water(gutter), @boat, result.boat)
   claim every i in 0..@leaves.size {
@@ -149,4 +171,12 @@ pub fn Scene.forecast(self, gutter: Gutter) -> List<Scene> {
 pub fn Scene.fate(self, gutter: Gutter) -> Kind {
   scenes = @forecast(gutter)
   gutter.junctions[scenes[scenes.size - 1].boat].kind
+}
+
+// A player can rely on a dam of three leaves, and on one that has the twig in front of it.
+pub proof fn some_dams_never_burst(scene: Scene, gutter: Gutter, id: GapId) {
+  require scene.fits(gutter) and (scene.dam_size(id) >= 3 or scene.twig == id)
+  claim every i in 0..scene.leaves.size {
+    if scene.leaves[i] == :lodged(id) { scene.drifted(gutter).leaves[i] == :lodged(id) }
+  }
 }

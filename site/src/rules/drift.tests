@@ -59,3 +59,13 @@ test "leaves that meet make one dam, and the boat slips through ahead of them" {
   scene = Scene { boat: 1, leaves: [:afloat(1), :afloat(1), :afloat(1)] }.drifted(gutter)
   expect scene.boat == 2 and scene.dam_size(narrows) == 3
 }
+
+test "a scene fits only if everything is in the gutter, and each dam is in a narrow gap" {
+  Chart { gutter, start: _ } = fork_ahead(4)
+  expect Scene { boat: 3, leaves: [:afloat(3), :lodged(narrows)] }.fits(gutter)
+  expect not Scene { boat: 4 }.fits(gutter)
+
+  (wide, stone) = (GapId { from: 1, side: :right }, GapId { from: 0, side: :left })
+  stray = each(Leaf.afloat(4), Leaf.lodged(wide), Leaf.lodged(stone))
+  expect not Scene { boat: 0, leaves: [stray] }.fits(gutter)
+}

@@ -34,7 +34,9 @@ fn Junction.leads_between(self, after: Int, before: Int) -> Bool {
   true
 }
 
-pub type Gutter { pub readonly junctions: List<Junction> }
+pub type Gutter { pub readonly junctions: List<Junction>, pub readonly total_rain: Size }
+  // The rain fits in a Size, so no sum of currents can overflow.
+  claim @total_rain == @junctions.sum(junction => junction.rain)
   // Water only runs to later junctions, so one pass works out every current.
   claim every at in 0..@junctions.size { @junctions[at].leads_between(at, @junctions.size) }
 
@@ -44,7 +46,7 @@ pub fn Gutter.from_junctions(take junctions: List<Junction>) -> Gutter? {
     if not junctions[at].leads_between(at, junctions.size) { return none }
   }
 
-  Gutter { junctions }
+  Gutter { total_rain: junctions.sum(junction => junction.rain), junctions }
 }
 
 pub fn Gutter.gap(self, id: GapId) -> Gap {
