@@ -110,6 +110,14 @@ spec fn is_leaf_step(
   }
 }
 
+// At most how many more times a leaf can move, if lodging and breaking free each count as one.
+spec fn Leaf.way_left(self, gutter: Gutter) -> Int {
+  match self {
+    :afloat(at) => 2 * (gutter.junctions.size - at)
+    :lodged(id) => 2 * (gutter.junctions.size - id.from) - 1
+  }
+}
+
 fn carry_boat(gutter: Gutter, water: [Split], from: Size) -> Size {
   side = water[from].strongest() else return from
   gutter.gap(GapId { from, side }).to
@@ -139,8 +147,12 @@ pub fn Scene.drifted(self, gutter: Gutter) -> Scene {
     is_leaf_step(gutter, @water(gutter), self, @leaves[i], result.leaves[i])
   }
 
-  // The boat never goes back upstream.
+  // Nothing goes back upstream.
   claim result.boat >= @boat
+  claim every i in 0..@leaves.size {
+    result.leaves[i] == @leaves[i]
+      or result.leaves[i].way_left(gutter) < @leaves[i].way_left(gutter)
+  }
 
   water = @water(gutter)
   Scene {
@@ -152,12 +164,40 @@ pub fn Scene.drifted(self, gutter: Gutter) -> Scene {
 
 pub fn Scene.is_over(self, gutter: Gutter) -> Bool { gutter.junctions[@boat].kind != :open }
 
+// Each scene drifts into the next, up to the first in which the boat has left the gutter or nothing
+// moves.
+pub spec fn is_course(scenes: [Scene], start: Scene, gutter: Gutter) -> Bool {
+  scenes.first() == start and every i in 0..scenes.size {
+    scenes[i].fits(gutter) and scenes[i].is_followed_by(scenes.get(i + 1), gutter)
+  }
+}
+
+spec fn Scene.is_followed_by(self, next: Scene?, gutter: Gutter) -> Bool {
+  if gutter.junctions[@boat].kind != :open { return next is none }
+  if @drifted(gutter) == self { next is none } else { next == @drifted(gutter) }
+}
+
 // This scene and those that follow if the twig is left alone, until the boat leaves the gutter or
 // nothing moves any more. That always happens, since things only move downstream.
 pub fn Scene.forecast(self, gutter: Gutter) -> List<Scene> {
+  require @fits(gutter)
+  claim never panics
+  claim terminates
+  claim is_course(result, self, gutter)
+
   var scenes: List<Scene> = [self]
   var latest = self
   while not latest.is_over(gutter) {
+    invariant scenes.first() == self and scenes.last() == latest and latest.fits(gutter)
+    invariant every i in 0..scenes.size - 1 {
+      scenes[i].fits(gutter) and scenes[i].is_followed_by(scenes[i + 1], gutter)
+    }
+
+    decreases (
+      gutter.junctions.size - latest.boat,
+      latest.leaves.sum(leaf => leaf.way_left(gutter)),
+    )
+
     next = latest.drifted(gutter)
     if next == latest { break }
     scenes.push(next)
@@ -169,6 +209,10 @@ pub fn Scene.forecast(self, gutter: Gutter) -> List<Scene> {
 
 // Where the boat ends up if the twig is left alone. That's an open junction if it's stranded.
 pub fn Scene.fate(self, gutter: Gutter) -> Kind {
+  require @fits(gutter)
+  claim never panics
+  claim @forecast(gutter).last() is some(end) and result == gutter.junctions[end.boat].kind
+
   scenes = @forecast(gutter)
   gutter.junctions[scenes[scenes.size - 1].boat].kind
 }
@@ -179,4 +223,30 @@ pub proof fn some_dams_never_burst(scene: Scene, gutter: Gutter, id: GapId) {
   claim every i in 0..scene.leaves.size {
     if scene.leaves[i] == :lodged(id) { scene.drifted(gutter).leaves[i] == :lodged(id) }
   }
+}
+
+// The page declares a win before the boat arrives. So no turn on the way may change its fate, and
+// that has to be where the boat is once it stops.
+pub proof fn fate_comes_true(scene: Scene, gutter: Gutter) {
+  require scene.fits(gutter)
+  claim if scene.is_over(gutter) or scene.drifted(gutter) == scene {
+    scene.fate(gutter) == gutter.junctions[scene.boat].kind
+  } else {
+    scene.fate(gutter) == scene.drifted(gutter).fate(gutter)
+  }
+
+  if not scene.is_over(gutter) and scene.drifted(gutter) != scene {
+    next = scene.drifted(gutter)
+    course_goes_on(scene.forecast(gutter), next.forecast(gutter), gutter)
+  }
+}
+
+proof fn course_goes_on(whole: [Scene], rest: [Scene], gutter: Gutter) {
+  require whole.size > 1
+    and is_course(whole, whole[0], gutter)
+    and is_course(rest, whole[1], gutter)
+  claim rest == whole[1..]
+
+  prove every i in 0..rest.size { i + 1 < whole.size and rest[i] == whole[i + 1] }
+  prove rest[rest.size - 1] == whole[rest.size]
 }

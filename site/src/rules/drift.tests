@@ -60,6 +60,26 @@ test "leaves that meet make one dam, and the boat slips through ahead of them" {
   expect scene.boat == 2 and scene.dam_size(narrows) == 3
 }
 
+test "a boat's fate is home, a drain or to be stranded" {
+  (rain, fate) = each((4, Kind.home), (5, Kind.drain), (0, Kind.open))
+  Chart { gutter, start } = fork_ahead(rain)
+  for scene in start.forecast(gutter) { expect scene.fate(gutter) == fate }
+}
+
+test "a boat that's aground isn't stranded, if the leaves are about to turn the water its way" {
+  picture = `
+    o   #
+     \ :
+      1
+       \
+        B
+         \
+          H
+    `
+  Chart { gutter, start } = chart.parse(picture, [1])
+  expect route(start, gutter) == [3, 3, 4] and start.fate(gutter) == :home
+}
+
 test "a scene fits only if everything is in the gutter, and each dam is in a narrow gap" {
   Chart { gutter, start: _ } = fork_ahead(4)
   expect Scene { boat: 3, leaves: [:afloat(3), :lodged(narrows)] }.fits(gutter)
