@@ -2,11 +2,25 @@
 import json { Json }
 import storage
 import ./rules/levels { Level }
-import ./rules/voyage
+import ./rules/voyage { Voyage }
 
 // The keys are the levels' names, so that levels can be added or reordered.
 data Logbook { fewest_moves: Map<Text, Int> = Map() }
 Logbook is Json
+
+fn Logbook.enter(edit self, name: Text, moves: Int) {
+  claim @fewest_moves.get(name) == min(moves, (old @fewest_moves).get(name) else moves)
+  claim every other: Text {
+    other == name or @fewest_moves.get(other) == (old @fewest_moves).get(other)
+  }
+
+  // No result is lost, or made worse.
+  claim every level, best in old @fewest_moves {
+    @fewest_moves.get(level) is some(now) and now <= best
+  }
+
+  @fewest_moves[name] = min(moves, @fewest_moves.get(name) else moves)
+}
 
 live saved = storage.slot("logbook", Logbook {})
 
@@ -20,8 +34,9 @@ pub fn stars(level: Level) -> Int {
 
 pub fn first_unfinished() -> Int { levels.all.find_where(level => stars(level) == 0) else 0 }
 
-pub fn record(level: Level, moves: Int) {
-  @saved.change(
-    it => it.fewest_moves[level.name] = min(moves, it.fewest_moves.get(level.name) else moves)
-  )
+// This is called before the boat arrives, so each caller has to prove that it will.
+pub fn record(level: Level, won: Voyage) {
+  proved require won.scene.fate(level.chart().gutter) == :home
+
+  @saved.change(it => it.enter(level.name, won.moves))
 }

@@ -45,18 +45,22 @@ pub fn aim_at(gap: GapId?) {
 }
 
 pub fn play(turn: Turn) {
-  if not @can_play { return }
   @aim = none
+  if not @can_play { return }
 
   // If nothing can move, drifting isn't a step to undo.
-  if @voyage.after(turn, @chart.gutter) == @voyage { return }
-  @history.record(@voyage)
+  before = @voyage
+  if before.after(turn, @chart.gutter) == before { return }
   take_turn(turn)
-  if @is_won { logbook.record(@level, @voyage.moves) }
+  @history.record(before)
+  if @is_won { logbook.record(@level, @voyage) }
   animate()
 }
 
 fn take_turn(turn: Turn) {
+  // Moving the twig now could spoil a result that has already been saved.
+  proved require turn == :drift or @voyage.scene.fate(@chart.gutter) != :home
+
   next = @voyage.after(turn, @chart.gutter)
   @passage = Passage { before: @voyage.scene, after: next.scene }
   sound.play(tunes.cues(@chart.gutter, @voyage.scene, next.scene))

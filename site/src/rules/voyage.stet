@@ -30,5 +30,8 @@ pub fn Voyage.after(self, turn: Turn, gutter: Gutter) -> Voyage {
 
 // `par` is the fewest moves in which the gutter can be sailed.
 pub fn stars(moves: Int, par: Int) -> Int {
+  claim 1 <= result <= 3
+  claim (result == 3) == (moves <= par) and (result == 1) == (moves >= par + 2)
+
   if moves <= par { 3 } else if moves == par + 1 { 2 } else { 1 }
 }
