@@ -1,6 +1,6 @@
 import ./drift { Scene }
 import ./gutter { Gutter }
-import ./solving { solve }
+import ./solving { fewest_moves, solve }
 import ./voyage { Voyage }
 
 fn best_voyage(gutter: Gutter, start: Scene) -> Voyage? {
@@ -54,34 +54,19 @@ test "the tricks that the tips describe are in the best voyages" {
   )
 }
 
-// A plain check on the search: it tries every gap, at every moment, with each move that's left.
-fn can_sail(gutter: Gutter, start: Scene, moves: Int) -> Bool {
-  var reached = Set.of(start.forecast(gutter))
-  for _ in 0..moves {
-    for scene in copy reached {
-      for gap in gutter.gap_ids() {
-        for later in Scene { ..copy scene, twig: gap }.forecast(gutter) {
-          reached.add(Scene { ..later, twig: none })
-        }
-      }
-    }
-  }
-
-  reached.any(scene => gutter.junctions[scene.boat].kind == :home)
-}
-
 test "no level can be sailed under par" {
   level = all[each(0..all.size)]
   Chart { gutter, start } = level.chart()
-  expect not can_sail(gutter, start, level.par - 1)
-  if level.par <= 2 { expect can_sail(gutter, start, level.par) }
+  expect fewest_moves(gutter, start) == level.par
 }
 
 test "where leaves are drifting, par can't be made without them" {
   level = all[each(0..all.size)]
   Chart { gutter, start } = level.chart()
   swept = Scene { ..start, leaves: start.leaves.filter(leaf => leaf is :lodged(_)) }
-  if swept != start { expect not can_sail(gutter, swept, level.par) }
+  if swept != start {
+    expect not (fewest_moves(gutter, swept) is some(moves) and moves <= level.par)
+  }
 }
 
 test "all the rain is accounted for, however a level is played" (number: u8, drops: List<u8>) {
