@@ -19,7 +19,7 @@ pub action think() {
 
   if not session.can_play { return }
   session.aim_at(none)
-  var search = Search(session.voyage.scene)
+  var search = Search(session.chart.gutter, session.voyage.scene)
   var slice_start = Clock.monotonic()
   while @verdict is none {
     if Clock.monotonic() - slice_start > time_slice {
@@ -27,7 +27,7 @@ pub action think() {
       slice_start = Clock.monotonic()
     }
 
-    @verdict = search.advance(session.chart.gutter)
+    @verdict = search.advance()
   }
 }
 

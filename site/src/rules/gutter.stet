@@ -53,10 +53,23 @@ pub fn Gutter.gap(self, id: GapId) -> Gap {
   @junctions[id.from].gap(id.side) else panic("there's no such gap")
 }
 
+pub spec fn Gutter.has_gap(self, id: GapId) -> Bool {
+  id.from < @junctions.size and @junctions[id.from].gap(id.side) is not none
+}
+
 pub fn Gutter.gap_ids(self) -> List<GapId> {
+  claim every id: GapId { result.has(id) == @has_gap(id) }
+
   var ids = List<GapId>()
   for from, junction in @junctions {
-    for side in Side.all {
+    invariant every id: GapId { ids.has(id) == (id.from < from and @has_gap(id)) }
+
+    for done, side in Side.all {
+      invariant every id: GapId {
+        ids.has(id)
+          == ((id.from < from or (id.from == from and Int(id.side) < done)) and @has_gap(id))
+      }
+
       if junction.gap(side) is not none { ids.push(GapId { from, side }) }
     }
   }

@@ -34,6 +34,13 @@ test "there's no way home from a drain, or with no water" {
   expect solve(chart.parse(two_drains, [0]).gutter, start) == :hopeless
 }
 
+test "a search that has its verdict keeps to it" {
+  Chart { gutter, start } = chart.parse(two_drains, [each(0, 4)])
+  var search = Search(gutter, start)
+  while search.advance() is none {}
+  for _ in 0..50 { expect search.advance() == solve(gutter, start) }
+}
+
 // The moves that a hint promises, counted as the page counts them.
 fn promised_moves(verdict: Verdict) -> Int? {
   :found(plan) = verdict else return none

@@ -4,9 +4,9 @@ import ./gutter { Gutter }
 import ./search { Search, Verdict }
 
 pub fn solve(gutter: Gutter, scene: Scene) -> Verdict {
-  var search = Search(scene)
+  var search = Search(gutter, scene)
   loop {
-    if search.advance(gutter) is some(verdict) { return verdict }
+    if search.advance() is some(verdict) { return verdict }
   }
 }
 

@@ -1,9 +1,34 @@
 // One attempt at a gutter, and the two things that a player can do in it.
 import ./drift { Scene }
-import ./gutter { GapId, Gutter }
+import ./gutter { GapId, Gutter, Kind }
 
 // Either way, everything afloat travels on by one gap. Only dropping the twig counts as a move.
 pub type Turn = drift | drop(gap: GapId)
+
+// The scene once the twig has been placed, and before anything travels.
+pub fn Turn.applied_to(self, scene: Scene) -> Scene {
+  if self is :drop(gap) { Scene { ..scene, twig: gap } } else { scene }
+}
+
+// A recursive spec can't suppose that a call returns. To a proof, this is none if it doesn't.
+pub fn known_drift(gutter: Gutter, scene: Scene) -> Scene? { scene.drifted(gutter) }
+
+pub spec fn boat_is_at(kind: Kind, gutter: Gutter, scene: Scene) -> Bool {
+  scene.boat < gutter.junctions.size and gutter.junctions[scene.boat].kind == kind
+}
+
+// Where a plan leads. It's none if it names a gap that isn't there, or goes on past the end.
+pub spec fn played(gutter: Gutter, start: Scene, plan: [Turn]) -> Scene? {
+  turn = plan.last() else return start
+  before = try played(gutter, start, plan[..plan.size - 1])
+  if not boat_is_at(:open, gutter, before) { return none }
+  if turn is :drop(gap) and not gutter.has_gap(gap) { return none }
+  known_drift(gutter, turn.applied_to(before))
+}
+
+pub spec fn leads_home(gutter: Gutter, start: Scene, plan: [Turn]) -> Bool {
+  played(gutter, start, plan) is some(end) and boat_is_at(:home, gutter, end)
+}
 
 pub data Voyage { scene: Scene, moves: Size = 0 }
 
@@ -18,6 +43,11 @@ pub fn Voyage.after(self, turn: Turn, gutter: Gutter) -> Voyage {
   // The twig is moved first, so that everything travels on the new flow.
   claim if not @scene.is_over(gutter) {
     result.scene == Scene { ..@scene, twig: result.scene.twig }.drifted(gutter)
+  }
+
+  // A turn on the page is a step of `played`, which the hints are proved against.
+  claim if boat_is_at(:open, gutter, @scene) {
+    known_drift(gutter, turn.applied_to(@scene)) == result.scene
   }
 
   if @scene.is_over(gutter) { return self }
