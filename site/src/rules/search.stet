@@ -1,46 +1,76 @@
 // Finds the way home that takes the fewest twig moves. It works a little at a time, so that the
 // page can go on drawing while it thinks.
 import ./drift { Scene }
-import ./gutter { Gutter }
-import ./voyage { Turn, leads_home, played }
+import ./gutter { GapId, Gutter }
+import ./voyage { Turn, boat_is_at, drops, known_drift, leads_home, played, takes_at_least }
+
+part search_proof
 
 pub type Verdict = found(plan: List<Turn>) | hopeless
 
 // A scene that can be reached, by taking `turn` from the node at `parent`.
 type Node { scene: Scene, parent: Size, turn: Turn, plan: ProofOnly<List<Turn>> }
 
-// All that has been reached from the first node.
-type Tree { gutter: Gutter, nodes: List<Node>, drifted_from: Set<Scene> = Set() }
+// All that has been reached from the first node. `drifted_from` gives the node that a scene led to.
+type Tree { gutter: Gutter, nodes: List<Node>, drifted_from: Map<Scene, Size> = Map() }
   claim @nodes.size > 0 and @nodes[0].plan == []
   claim every node in @nodes { played(@gutter, @nodes[0].scene, node.plan) == node.scene }
   claim every at in 1..@nodes.size {
     node = @nodes[at]
     node.parent < at and node.plan == @nodes[node.parent].plan + [node.turn]
   }
+  claim every scene, at in @drifted_from {
+    at < @nodes.size and known_drift(@gutter, scene) == @nodes[at].scene
+  }
+  // The nodes are in order of the moves that they take, so the first to reach home is the best.
+  claim every later in 0..@nodes.size {
+    every earlier in 0..later { @moves(earlier) <= @moves(later) }
+  }
+  claim every at in 0..@nodes.size - 1 { not boat_is_at(:home, @gutter, @nodes[at].scene) }
 
 // Takes a turn and then leaves the twig alone, adding a node for each new scene.
 fn Tree.follow(edit self, parent: Size, turn: Turn) {
-  proved require if turn is :drop(gap) { @gutter.has_gap(gap) }
-  claim @gutter == old @gutter and (old @nodes).is_prefix_of(@nodes)
+  proved require parent < @nodes.size
+  proved require if turn is :drop(gap) {
+    @gutter.has_gap(gap) and @latest_moves() <= @moves(parent) + 1 and not @ends_at_home()
+  } else {
+    parent == @nodes.size - 1
+  }
+
+  spec moves = old @moves(parent) + (if turn is :drop(_) { 1 } else { 0 })
+  claim @grew_from(old self, moves)
+  claim @has_tried(turn.applied_to(old @nodes[parent].scene), moves)
 
   scene = turn.applied_to(@nodes[parent].scene)
   if scene.is_over(@gutter) or @drifted_from.has(scene) { return }
   spec plan = @nodes[parent].plan + [turn]
   @nodes.push(Node { scene: scene.drifted(@gutter), parent, turn, plan: proof_only(plan) })
-  @drifted_from.add(scene)
+  @drifted_from[scene] = @nodes.size - 1
   @follow(@nodes.size - 1, :drift)
 }
 
 fn Tree.try_every_gap(edit self, parent: Size) {
-  claim @gutter == old @gutter and (old @nodes).is_prefix_of(@nodes)
+  proved require parent < @nodes.size
+    and @latest_moves() <= @moves(parent) + 1
+    and not @ends_at_home()
+  spec moves = old @moves(parent) + 1
+  spec scene = old @nodes[parent].scene
+  claim @grew_from(old self, moves)
+  claim @ends_at_home() or @has_tried_every_gap(scene, moves)
 
-  for gap in @gutter.gap_ids() {
+  gaps = @gutter.gap_ids()
+  for done, gap in gaps {
+    invariant @grew_from(old self, moves) and not @ends_at_home()
+    invariant every i in 0..done { @has_tried(Scene { ..scene, twig: gaps[i] }, moves) }
+
     @follow(parent, :drop(gap))
     if @is_home() { return }
   }
 }
 
 fn Tree.is_home(self) -> Bool {
+  claim result == @ends_at_home()
+
   @gutter.junctions[@nodes[@nodes.size - 1].scene.boat].kind == :home
 }
 
@@ -61,12 +91,17 @@ fn Tree.latest_plan(self) -> List<Turn> {
 }
 
 pub type Search {
-  // Its nodes are in order of the moves that they take, so the first to reach home is the best.
   tree: Tree,
   next: Size = 0,
   // These have no twig, since where it lay makes no difference once it's been picked up.
   moved_from: Set<Scene> = Set(),
 }
+  claim if @tree.ends_at_home() {
+    takes_at_least(@tree.latest_moves(), @tree.gutter, @tree.nodes[0].scene)
+  } else {
+    @tree.is_searched_up_to(@next)
+  }
+  claim every scene in @moved_from { @tree.has_moved_from(scene, @next) }
 
 pub spec fn Search.gutter(self) -> Gutter { @tree.gutter }
 
@@ -84,13 +119,24 @@ pub fn Search.new(gutter: Gutter, scene: Scene) -> Search {
 pub fn Search.advance(edit self) -> Verdict? {
   claim @gutter() == old @gutter() and @start() == old @start()
   claim if result is some(:found(plan)) { leads_home(@gutter(), @start(), plan) }
+  claim if result is some(:found(plan)) { takes_at_least(drops(plan), @gutter(), @start()) }
+
+  // The player is never told to give up while there's a way home.
+  claim if result is some(:hopeless) {
+    every plan: List<Turn> { not leads_home(@gutter(), @start(), plan) }
+  }
 
   if @tree.is_home() { return :found(@tree.latest_plan()) }
+  proof nothing_is_missed(@tree, @next)
   if @next == @tree.nodes.size { return :hopeless }
+
+  proof twig_makes_no_difference(@tree, @next)
+  spec before = @tree
   if @moved_from.add(Scene { ..@tree.nodes[@next].scene, twig: none }) {
     @tree.try_every_gap(@next)
   }
 
+  proof search_goes_on(before, @tree, @next)
   @next += 1
   none
 }

@@ -30,6 +30,15 @@ pub spec fn leads_home(gutter: Gutter, start: Scene, plan: [Turn]) -> Bool {
   played(gutter, start, plan) is some(end) and boat_is_at(:home, gutter, end)
 }
 
+pub spec fn drops(plan: [Turn]) -> Int { plan.count(turn => turn is :drop(_)) }
+
+// Every way home drops the twig at least this often.
+pub spec fn takes_at_least(moves: Int, gutter: Gutter, start: Scene) -> Bool {
+  every plan: List<Turn> {
+    if leads_home(gutter, start, plan) { drops(plan) >= moves }
+  }
+}
+
 pub data Voyage { scene: Scene, moves: Size = 0 }
 
 // Dropping the twig where it already lies is the same as drifting.
