@@ -19,16 +19,25 @@ pub action think() {
 
   if not session.can_play { return }
   session.aim_at(none)
-  var search = Search(session.chart.gutter, session.voyage.scene)
+  if @verdict is not none { return }
+  (gutter, scene) = (session.chart.gutter, session.voyage.scene)
+  var search = Search(gutter, scene)
   var slice_start = Clock.monotonic()
-  while @verdict is none {
+
+  // The player may move on during a wait.
+  while session.chart.gutter == gutter and session.voyage.scene == scene {
+    if search.advance() is some(found) { return offer(found) }
     if Clock.monotonic() - slice_start > time_slice {
       _ = await Window.next_frame()
       slice_start = Clock.monotonic()
     }
-
-    @verdict = search.advance()
   }
+}
+
+fn offer(found: Verdict) {
+  proved require found.is_right(session.chart.gutter, session.voyage.scene)
+
+  @verdict = found
 }
 
 // A hint is only good for the position that it was asked in.

@@ -25,6 +25,19 @@ test "a hint goes after the next turn, and a new one starts from there" {
   expect outlook(tab) == "Let everything drift. You can finish in 2 moves."
 }
 
+test "a hint goes when the player drifts, steps back, restarts or changes gutters" {
+  set_time_limit(120s)
+  tab = open_game()
+  open_level(tab, 2)
+  tab.click("Drift")
+  for way_out in ["Drift", "Undo", "Restart", "Gutters"] {
+    tab.click("Hint")
+    expect not outlook(tab).starts_with("Left alone")
+    if way_out == "Gutters" { open_level(tab, 3) } else { tab.click(way_out) }
+    expect outlook(tab).starts_with("Left alone")
+  }
+}
+
 test "a hint owns up when par, or home, is out of reach" {
   tab = open_game()
   click_at(tab, player.gap(2, 4, :left))

@@ -8,6 +8,14 @@ part search_proof
 
 pub type Verdict = found(plan: List<Turn>) | hopeless
 
+// A plan gets home, and no other is shorter. Nobody is told to give up while there's a way.
+pub spec fn Verdict.is_right(self, gutter: Gutter, start: Scene) -> Bool {
+  match self {
+    :found(plan) => leads_home(gutter, start, plan) and takes_at_least(drops(plan), gutter, start)
+    :hopeless => every plan: List<Turn> { not leads_home(gutter, start, plan) }
+  }
+}
+
 // A scene that can be reached, by taking `turn` from the node at `parent`.
 type Node { scene: Scene, parent: Size, turn: Turn, plan: ProofOnly<List<Turn>> }
 
@@ -118,13 +126,7 @@ pub fn Search.new(gutter: Gutter, scene: Scene) -> Search {
 // Tries every move from one more scene. Returns none if there's more to do.
 pub fn Search.advance(edit self) -> Verdict? {
   claim @gutter() == old @gutter() and @start() == old @start()
-  claim if result is some(:found(plan)) { leads_home(@gutter(), @start(), plan) }
-  claim if result is some(:found(plan)) { takes_at_least(drops(plan), @gutter(), @start()) }
-
-  // The player is never told to give up while there's a way home.
-  claim if result is some(:hopeless) {
-    every plan: List<Turn> { not leads_home(@gutter(), @start(), plan) }
-  }
+  claim if result is some(verdict) { verdict.is_right(@gutter(), @start()) }
 
   if @tree.is_home() { return :found(@tree.latest_plan()) }
   proof nothing_is_missed(@tree, @next)
