@@ -80,3 +80,42 @@ test "all the rain is accounted for, however a level is played" (number: u8, dro
       == level.rain.sum()
   }
 }
+
+// Draws a chart again, as the mark at each x and y.
+fn marks(chart: Chart) -> Map<(Int, Int), u8> {
+  (gutter, start) = (chart.gutter, chart.start)
+  var drawn = Map<(Int, Int), u8>()
+  for at, junction in gutter.junctions {
+    leaves = start.leaves.count(leaf => leaf == :afloat(at))
+    drawn[(2 * junction.column, 2 * junction.lane)] = match junction.kind {
+      :drain => '#'
+      :home => 'H'
+      :open if at == start.boat => 'B'
+      :open => if leaves > 0 { '0' + u8(leaves) } else { 'o' }
+    }
+  }
+
+  for id in gutter.gap_ids() {
+    (from, to) = (gutter.junctions[id.from], gutter.junctions[gutter.gap(id).to])
+    drawn[(from.column + to.column, from.lane + to.lane)] = match gutter.gap(id).width {
+      :wide => if to.lane < from.lane { '/' } else { '\\' }
+      :narrow => if start.dam_size(id) > 0 { '0' + u8(start.dam_size(id)) } else { ':' }
+    }
+  }
+
+  drawn
+}
+
+// The reader passes over a mark that's out of place, such as a gap that leads from no junction.
+test "every mark in a level's picture is read as it's drawn, and there's one home" {
+  level = all[each(0..all.size)]
+  var written = Map<(Int, Int), u8>()
+  for y, row in level.picture.lines() {
+    for x, mark in row.bytes {
+      if mark != ' ' { written[(x, y)] = mark }
+    }
+  }
+
+  expect marks(level.chart()) == written
+  expect written.count((_, mark) => mark == 'H') == 1
+}
