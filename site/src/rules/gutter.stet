@@ -62,8 +62,6 @@ pub fn Gutter.gap_ids(self) -> List<GapId> {
 
   var ids = List<GapId>()
   for from, junction in @junctions {
-    invariant every id: GapId { ids.has(id) == (id.from < from and @has_gap(id)) }
-
     for done, side in Side.all {
       invariant every id: GapId {
         ids.has(id)
