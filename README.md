@@ -47,36 +47,72 @@ Where it's silent, this page decides:
 
 ## What's proved
 
-These hold for any gutter, twig and leaves. They cover calls that return: that the code never
-panics is only tested.
+These hold for any gutter, twig and leaves, in calls that return. Working out the water, drifting
+and forecasting are also proved to end, and never to panic, on a scene that fits its gutter.
+
+**The water,** as the page gets it from `Scene.water`:
 
 - What arrives at a junction is its rain, plus what the junctions upstream send it. That equals
   what leaves it or spills.
-- In a turn, the boat and each floating leaf take the branch with the most flow, or the left on a
-  tie, and stay put only if no water leaves. A leaf lodges just when that branch is narrow. No leaf
-  is made or lost, and the boat never goes upstream.
-- A dam's leaves are freed just when the flow in its gap exceeds their number. No water passes the
-  twig, or a dam that holds.
-- Given the room in a junction's two gaps, neither carries more than that, and water spills only if
-  both are full or dammed. Looking up that room is only tested.
+- A drain or the puddle takes all that reaches it, and no other junction drains any. All the rain
+  ends up there, or over the curb.
+- Water divides evenly, with an odd unit going left, up to 8 in a wide gap and 3 in a narrow one.
+  None passes the twig or a dam that holds, and it spills only when no open gap has room.
+- The flow against a dam is what its gap would carry if that junction had no dams. The dam bursts
+  just when that exceeds its leaves.
+
+**A turn:**
+
+- The boat and each floating leaf take the branch with the most flow, or the left on a tie, and stay
+  put only if no water leaves. A leaf lodges just when that branch is narrow, and is freed just when
+  its dam bursts. No leaf is made or lost, and nothing goes upstream.
+- A dam of three or more leaves stays, and so does one that has the twig in front of it.
 - A move is counted just when the twig changes place, and things then travel on the new flow.
+
+**The forecast and the win:**
+
+- The forecast is just what drifting does, until the boat leaves the gutter or nothing moves. The
+  boat's fate is where it is then, and drifting never changes that.
+- The page records a voyage only if its fate is home, and from then on takes no turn but a drift.
+- Entering a result keeps the better of the old and the new, and leaves other levels' alone. Given
+  the moves and the par, the stars are as above.
+
+**Hints,** from any position:
+
+- A hint's plan brings the boat home, and no way home drops the twig fewer times.
+- If the search says that there's no way home, there is none.
+- A hint is right for the position on the board at the moment when it's offered.
+
+The two about what the page records and offers rest on Stet's experimental model of a page.
+
+## What's checked as it runs
+
+That a scene fits its gutter: the boat and the leaves are in it, and each dam is in a narrow gap.
+That's checked when a level is read, and whenever the water is worked out. Drifting is proved to
+keep it true.
 
 ## What's only tested
 
-- That water divides evenly, against dealing it out a unit at a time.
-- Reading the levels, the forecast, the hints' search and the stars. Each par is reached by the
-  search, and a separate, exhaustive one finds no shorter way.
-- The page. Tests play all twelve levels by mouse and the first by touch and by keys, and read back
-  the words, scores and saved results. On the canvas they check pixels for the boat, its course, the
-  water, the strongest branch and the hint. The figures there are checked before they're drawn, and
-  the rest by eye.
+- That the search reaches a verdict, and that the other code never panics. Hints are set beside a
+  separate, exhaustive search at up to 250 positions in each level, and in random gutters. In those,
+  asking afresh at every turn also gets home in the moves that were first promised.
+- Reading the levels, which are drawn again and compared with their pictures. Both searches agree
+  with each par.
+- The page: that a won boat does sail on, that its result reaches the browser's storage under the
+  right level, that a hint goes when the position changes, and Undo. No test has a search that lasts
+  more than a frame.
+- What the page shows. Tests play all twelve levels by mouse and the first by touch and by keys, and
+  read back the words, scores and saved results. On the canvas they check pixels for the boat, its
+  course, the water, the strongest branch and the hint. The figures there are checked before they're
+  drawn, and the rest by eye.
 - Which sounds a turn makes. Nobody has listened to them.
 
 ## The code
 
 site/src/rules/ has the rules and the levels, with no vars or views. Start at fork.stet, then
-flow.stet and drift.stet. site/src/picture/ draws the canvas, from painter.stet. The files beside
-them have the state (session.stet) and the views (app.stet).
+flow.stet and drift.stet. search_proof.stet has the lemmas for the hints' search.
+site/src/picture/ draws the canvas, from painter.stet. The files beside them have the state
+(session.stet) and the views (app.stet).
 
 It uses Stet's look, icons, dialog, shortcuts and undo. The card at the end of a voyage isn't a
 dialog, since that's modal, and would dim the child and shut off Undo.
