@@ -101,3 +101,19 @@ test "the gauges and the boat's course follow the gap that's being tried" {
   wait(1s)
   expect has_white_gauge(tab, right) and has_gold_dashes(tab, right, layout.corner(2, 2))
 }
+
+// Makes the canvas as tall as it's wide, to within a pixel, and then `extra` pixels taller.
+fn square_off(tab: BrowserTab, width: Int, extra: Int) {
+  tab.resize(width, 1000)
+  bars = (1000.0 - tab.bounding_box(css("canvas")).height).ceil().to_int_clamped()
+  tab.resize(width, width + bars + extra)
+}
+
+test "on a square canvas, the twig goes where the pointer is" {
+  tab = open_game()
+  square_off(tab, 600, 0)
+  player.point_at(tab, gap(1, 1, :left))
+  wait(1s)
+  expect outlook(tab) == "With the twig here, the boat is home in 4 turns."
+  expect player.shows_boat(tab, 0, 2) and has_white_gauge(tab, gap(1, 1, :right))
+}
