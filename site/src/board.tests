@@ -117,3 +117,21 @@ test "on a square canvas, the twig goes where the pointer is" {
   expect outlook(tab) == "With the twig here, the boat is home in 4 turns."
   expect player.shows_boat(tab, 0, 2) and has_white_gauge(tab, gap(1, 1, :right))
 }
+
+test "the pointer, the arrows and the picture agree, whatever the canvas's shape" {
+  set_time_limit(120s)
+  tab = open_game()
+  width = each(360, 600, 800, 1100)
+  for extra in [-150, -1, 0, 1, 150] {
+    square_off(tab, width, extra)
+    player.point_at(tab, gap(1, 1, :left))
+    wait(1s)
+    expect outlook(tab) == "With the twig here, the boat is home in 4 turns."
+    expect player.shows_boat(tab, 0, 2)
+
+    player.point_at(tab, gap(1, 1, :right))
+    box = tab.bounding_box(css("canvas"))
+    tab.press(if box.height > box.width { "left" } else { "up" })
+    expect outlook(tab) == "With the twig here, the boat is home in 4 turns. Enter drops it."
+  }
+}

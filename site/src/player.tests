@@ -28,13 +28,18 @@ pub fn gap(column: Int, lane: Int, side: Side) -> Point {
   layout.corner(column, lane).toward(layout.corner(column + 1, lane + side.lane_step), 0.5)
 }
 
-// Where a point of the street is on the canvas.
-pub fn pixel(tab: BrowserTab, point: Point) -> Point {
+fn camera_of(tab: BrowserTab) -> Camera {
   number = level_name(tab).cut('.').0.to_int() else panic("the level has no number")
   box = tab.bounding_box(css("canvas"))
-  camera = Camera(levels.all[number - 1].chart().gutter, Point(box.width, box.height))
+  Camera(levels.all[number - 1].chart().gutter, Point(box.width, box.height))
+}
+
+// Where a point of the street is on the canvas.
+pub fn pixel(tab: BrowserTab, point: Point) -> Point {
+  camera = camera_of(tab)
   offset = (point - camera.center) * camera.scale
-  camera.size / 2.0 + (if box.height > box.width { Point(offset.y, -offset.x) } else { offset })
+  camera.size / 2.0
+    + (if camera.size.y > camera.size.x { Point(offset.y, -offset.x) } else { offset })
 }
 
 pub fn point_at(tab: BrowserTab, point: Point) {
@@ -53,9 +58,10 @@ pub fn color_at(tab: BrowserTab, point: Point) -> TestColor {
   tab.color_at(css("canvas"), at.x, at.y)
 }
 
-// Looks for the boat's white sail.
+// Looks for the boat's white sail, which stays upright whichever way the water runs.
 pub fn shows_boat(tab: BrowserTab, column: Int, lane: Int) -> Bool {
-  sail = color_at(tab, layout.corner(column, lane) + Point(-4.0, -17.0))
+  above = camera_of(tab).street_direction(Point(-4.0, -17.0))
+  sail = color_at(tab, layout.corner(column, lane) + above)
   sail.r > 230 and sail.g > 230 and sail.b > 230
 }
 
