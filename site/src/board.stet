@@ -1,5 +1,6 @@
 // The canvas: the loop that paints it, and the ways to aim the twig on it.
 import browser
+import page
 import ./hint
 import ./picture/camera { Camera }
 import ./picture/layout
@@ -17,16 +18,21 @@ pub table Device | prompt: Str {
 
 pub var device = Device.mouse
 var pressed: GapId? = none
-var size = Point(0.0, 0.0)
+
+// The picture, the pointer and the arrows all use this. If they measured the canvas separately,
+// they could disagree on which way the water runs.
+fn current_camera() -> Camera {
+  box = page.rect("#board") else panic("the canvas is always there")
+  Camera(session.chart.gutter, Point(box.width, box.height))
+}
 
 fn paint_frames(canvas: HTMLCanvasElement) {
   var painter: Painter? = none
   var last_frame = await Window.next_frame()
   loop {
     now = await Window.next_frame()
-    @size = Point(F64(canvas.client_width), F64(canvas.client_height))
     pixel_ratio = min(window.device_pixel_ratio, 2.0)
-    setup = Setup { gutter: session.chart.gutter, size: @size, pixel_ratio }
+    setup = Setup { gutter: session.chart.gutter, camera: current_camera(), pixel_ratio }
     if painter?.setup != setup { painter = Painter.start(canvas, setup) }
     is_calm = Window.matches_media("(prefers-reduced-motion: reduce)")
     frame = Frame { passage: session.passage, aim: session.aim, hint: hint.gap, is_calm }
@@ -36,8 +42,7 @@ fn paint_frames(canvas: HTMLCanvasElement) {
 }
 
 fn gap_under(event: PointerEvent) -> GapId? {
-  camera = Camera(session.chart.gutter, Point(event.width, event.height))
-  layout.gap_near(session.chart.gutter, camera.to_street(Point(event.x, event.y)))
+  layout.gap_near(session.chart.gutter, current_camera().to_street(Point(event.x, event.y)))
 }
 
 fn hover(event: PointerEvent) {
@@ -71,7 +76,7 @@ pub fn nudge_aim(direction: Point) {
   @device = :keyboard
   Window.focus("board")
   session.aim_at(match session.aim {
-    some(gap) => layout.next_gap(gutter, gap, Camera(gutter, @size).street_direction(direction))
+    some(gap) => layout.next_gap(gutter, gap, current_camera().street_direction(direction))
     none => gutter.gap_ids().first_where(id => id.from == session.voyage.scene.boat)
   })
 }

@@ -15,7 +15,7 @@ import ./water { Stream }
 import ./weather
 
 // A painter is made for one gutter on a canvas of one size.
-pub data Setup { gutter: Gutter, size: Point, pixel_ratio: F64 }
+pub data Setup { gutter: Gutter, camera: Camera, pixel_ratio: F64 }
 
 // What one frame shows. `aim` is a gap that the player is trying the twig in. In a calm frame,
 // nothing moves unless the player has moved it.
@@ -40,11 +40,11 @@ pub type Painter {
 
 // Returns none if the canvas has no size, or can't be drawn on.
 pub fn Painter.start(canvas: HTMLCanvasElement, setup: Setup) -> Painter? {
-  width = try (setup.size.x * setup.pixel_ratio).round().to_int(low: 1)
-  height = try (setup.size.y * setup.pixel_ratio).round().to_int(low: 1)
+  camera = setup.camera
+  width = try (camera.size.x * setup.pixel_ratio).round().to_int(low: 1)
+  height = try (camera.size.y * setup.pixel_ratio).round().to_int(low: 1)
   canvas.width = width
   canvas.height = height
-  camera = Camera(setup.gutter, setup.size)
 
   layer = document.create_element("canvas")
   layer.width = width
