@@ -135,3 +135,11 @@ test "the pointer, the arrows and the picture agree, whatever the canvas's shape
     expect outlook(tab) == "With the twig here, the boat is home in 4 turns. Enter drops it."
   }
 }
+
+test "a double click on Next gutter starts it with no move spent" {
+  tab = open_game()
+  player.click_at(tab, gap(1, 1, :left))
+  _ = wait_for_ending(tab)
+  tab.double_click("Next gutter")
+  expect player.level_name(tab) == "2. One Twig, Two Turns" and moves(tab) == "0"
+}
