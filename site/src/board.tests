@@ -143,3 +143,43 @@ test "a double click on Next gutter starts it with no move spent" {
   tab.double_click("Next gutter")
   expect player.level_name(tab) == "2. One Twig, Two Turns" and moves(tab) == "0"
 }
+
+// All that the page says, after one click or two on a control that lies over the gutter.
+fn after_clicking(control: Str, is_double: Bool, reach: fn(BrowserTab)) -> Text {
+  tab = open_game()
+  player.open_level(tab, 1)
+  reach(tab)
+  if is_double { tab.double_click(control) } else { tab.click(control) }
+  shown = tab.screen()
+  tab.close()
+  shown
+}
+
+fn check_double_click(control: Str, reach: fn(BrowserTab)) {
+  expect after_clicking(control, true, reach) == after_clicking(control, false, reach)
+}
+
+test "on the ending's card, a double click does just what a click does" {
+  set_time_limit(120s)
+  (control, is_won) =
+    each(("Next gutter", true), ("Sail again", true), ("Step back", false), ("Fold another", false))
+  check_double_click(control, tab => {
+    player.click_at(tab, gap(1, 1, if is_won { :left } else { :right }))
+    tab.press("d")
+    _ = wait_for_ending(tab)
+  })
+}
+
+test "in a dialog, a double click does just what a click does" {
+  set_time_limit(120s)
+  (dialog, control) = each(("Rules", "Close"), ("Gutters", "Close"), ("Gutters", "Light Touch"))
+  check_double_click(css("dialog button", showing: control), tab => tab.click(dialog))
+}
+
+test "on a gap, a double click takes one turn" {
+  tab = open_game()
+  player.point_at(tab, gap(2, 4, :left))
+  tab.double_click(css("canvas"))
+  expect moves(tab) == "1"
+    and outlook(tab).starts_with("Left alone, the boat meets a drain in 1 turn.")
+}
