@@ -23,7 +23,7 @@ It's written in Stet, whose pages are experimental. It has only been tried in Ch
 The dashed line is the boat's course, and the orange dots are the leaves'. Once the way is clear,
 the boat sails home by itself. Par earns three stars, one move more earns two, and any other way
 home earns one. Hints and Undo cost nothing. The browser keeps your best results, but not a voyage
-that's under way.
+that's under way. A double click on the gutter counts as one click.
 
 ## The rules
 

@@ -56,6 +56,12 @@ fn press(event: PointerEvent) {
   @pressed = if event.button == 0 { gap_under(event) } else { none }
 }
 
+// The first click of two may have taken a turn already, or taken away a button that lay over the
+// gutter. Only a mousedown counts clicks, and it comes just after the pointerdown.
+fn ignore_double_click(event: PointerEvent) {
+  if event.click_count > 1 { @pressed = none }
+}
+
 // Sliding off a gap before letting go calls the move off.
 fn release(event: PointerEvent) {
   gap = gap_under(event)
@@ -90,6 +96,7 @@ pub view Board() {
     class.aiming={session.aim is not none}
     on.mount={await paint_frames(element)}
     on.pointerdown={press(event)}
+    on.mousedown={ignore_double_click(event)}
     on.pointermove={hover(event)}
     on.pointerleave={if not event.touch { session.aim_at(none) }}
     on.pointerup={release(event)}
