@@ -1,4 +1,5 @@
-import test_tabs
+import random
+import test_tabs { css }
 import ./player { open_game, outlook }
 
 with test_tabs
@@ -8,4 +9,29 @@ test "Enter isn't offered for the twig while it would press Restart" {
   for key in ["d", "right", "tab", "tab"] { tab.press(key) }
   expect tab.is_focused("Restart")
   expect outlook(tab) == "Left alone, the boat meets a drain in 1 turn."
+}
+
+test "wherever the focus goes, Enter is offered for the twig just when the gutter would hear it" {
+  set_time_limit(120s)
+  tab = open_game()
+  var rng = random.new(each(1, 2, 3))
+  for _ in 0..15 {
+    tab.press("r")
+    tab.press("right")
+    for _ in 0..=rng.below(3) {
+      match rng.below(4) {
+        0 => tab.press(["tab", "shift+tab"][rng.below(2)])
+        1 => tab.press(["left", "right", "up", "down"][rng.below(4)])
+        2 => tab.tap(css(".tools button:first-child"))
+        else => {
+          tab.press_in(["Rules", "Gutters"][rng.below(2)], "enter")
+          tab.press("escape")
+        }
+      }
+
+      if not tab.is_focused(css("canvas")) { break }
+    }
+
+    expect outlook(tab).ends_with("Enter drops it.") == tab.is_focused(css("canvas"))
+  }
 }
