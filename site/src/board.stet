@@ -101,5 +101,6 @@ pub view Board() {
     on.pointerleave={if not event.touch { session.aim_at(none) }}
     on.pointerup={release(event)}
     on.keydown.enter={if not event.repeat { drop_twig() }}
+    on.blur={if @device == :keyboard { session.aim_at(none) }}
   ></canvas>
 }
