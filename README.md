@@ -16,6 +16,7 @@ It's written in Stet, whose pages are experimental. It has only been tried in Ch
 | To | Mouse | Touch | Keys |
 |-|-|-|-|
 | See what the twig would do in a gap | point | tap | arrows |
+| Stop trying it | point away | tap away | Escape |
 | Drop it there, for one move | click | tap again | Enter |
 | Let everything travel on, for free | Drift | Drift | D |
 | Undo, restart or get a hint | their buttons | their buttons | Z, R, H |

@@ -5,13 +5,14 @@ import ./hint
 import ./picture/point { Point }
 import ./session
 
-pub type Action = aim(direction: Point) | drift | undo | restart | hint
+pub type Action = aim(direction: Point) | stop_aiming | drift | undo | restart | hint
 
 pub const commands: List<Command<Action>> = [
   Command { id: :aim(Point(-1.0, 0.0)), label: "Aim left", keys: "left" },
   Command { id: :aim(Point(1.0, 0.0)), label: "Aim right", keys: "right" },
   Command { id: :aim(Point(0.0, -1.0)), label: "Aim up", keys: "up" },
   Command { id: :aim(Point(0.0, 1.0)), label: "Aim down", keys: "down" },
+  Command { id: :stop_aiming, label: "Stop aiming", keys: "escape" },
   Command { id: :drift, label: "Drift", keys: "d" },
   Command { id: :undo, label: "Undo", keys: "z" },
   Command { id: :restart, label: "Restart", keys: "r" },
@@ -24,6 +25,7 @@ pub fn press(event: KeyEvent) {
   pressed = @listener.press(event, commands) else return
   match pressed {
     :aim(direction) => board.nudge_aim(direction)
+    :stop_aiming => session.aim_at(none)
     :drift => session.play(:drift)
     :undo => session.take_back()
     :restart => session.restart()

@@ -35,3 +35,13 @@ test "wherever the focus goes, Enter is offered for the twig just when the gutte
     expect outlook(tab).ends_with("Enter drops it.") == tab.is_focused(css("canvas"))
   }
 }
+
+test "Escape puts the twig back, and takes no turn" {
+  tab = open_game()
+  tab.press("right")
+  expect outlook(tab).starts_with("With the twig here")
+  tab.press("escape")
+  tab.press("enter")
+  expect outlook(tab) == "Left alone, the boat meets a drain in 2 turns."
+  expect tab.is_disabled("Undo")
+}
