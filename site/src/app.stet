@@ -72,7 +72,7 @@ view Controls() {
       </div>
       <div><dt>"Par"</dt><dd>{session.level.par}</dd></div>
     </dl>
-    <p class="outlook" role="status">{status()}</p>
+    <p class="outlook" role="status"><span>{status()}</span></p>
     <div class="actions">
       <button disabled={not session.can_play} on.click={hint.think()}>
         <Icon name={icons.lightbulb}/>"Hint"

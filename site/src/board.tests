@@ -183,3 +183,16 @@ test "on a gap, a double click takes one turn" {
   expect moves(tab) == "1"
     and outlook(tab).starts_with("Left alone, the boat meets a drain in 1 turn.")
 }
+
+fn shows_whole_outlook(tab: BrowserTab) -> Bool {
+  (room, words) = (tab.bounding_box(css(".outlook")), tab.bounding_box(css(".outlook span")))
+  words.width <= room.width and words.height <= room.height
+}
+
+test "a tablet shows the whole of a preview, down to how to drop the twig" {
+  tab = open_game()
+  player.open_level(tab, 5)
+  tab.resize(768, 1024)
+  tap(tab, gap(0, 2, :right))
+  expect outlook(tab).ends_with("Tap again to drop it.") and shows_whole_outlook(tab)
+}
