@@ -1,5 +1,7 @@
 import test_tabs { BrowserTab, TestColor, css, wait }
+import ./narration
 import ./player { gap, moves, open_game, outlook, pixel, wait_for_ending }
+import ./rules/levels { Level }
 
 with test_tabs
 
@@ -195,4 +197,29 @@ test "a tablet shows the whole of a preview, down to how to drop the twig" {
   tab.resize(768, 1024)
   tap(tab, gap(0, 2, :right))
   expect outlook(tab).ends_with("Tap again to drop it.") and shows_whole_outlook(tab)
+}
+
+fn wordiest_gap(level: Level) -> Point {
+  chart = level.chart()
+  id = chart.gutter.gap_ids().max_by(it => narration.preview(chart.gutter, chart.start, it).size)
+    else panic("it has no gaps")
+  layout.along_gap(chart.gutter, id, 0.5)
+}
+
+test "each level's wordiest preview fits any screen, and doesn't move the gutter" {
+  set_time_limit(120s)
+  tab = open_game()
+  (width, height) =
+    each((320, 568), (390, 800), (667, 375), (740, 360), (720, 900), (1024, 768), (1280, 720))
+  tab.resize(width, height)
+  for index, level in levels.all {
+    player.open_level(tab, index + 1)
+    board = tab.bounding_box(css("canvas"))
+    tap(tab, wordiest_gap(level))
+    expect outlook(tab).ends_with("Tap again to drop it.") and shows_whole_outlook(tab)
+    expect tab.bounding_box(css("canvas")) == board
+
+    footer = tab.bounding_box(css("footer"))
+    expect footer.y + footer.height <= F64(height) and not tab.overflows_horizontally(css("html"))
+  }
 }
