@@ -92,14 +92,24 @@ canvas.aiming {
   color: #ff9a76;
 }
 
-/* Its height is fixed, so that a longer sentence doesn't resize the gutter under the pointer. */
+/* The longest outlook lies unseen behind the real one, and sets its height. So a change of words
+   doesn't resize the gutter under the pointer. */
+footer > p {
+  grid-area: 1 / 2;
+  line-height: 1.3;
+}
+
+.outlook-room {
+  visibility: hidden;
+}
+
 .outlook {
   display: grid;
   align-items: center;
-  height: 2.75rem;
+  align-self: stretch;
+  contain: size;
   overflow-y: auto;
   color: var(--mist);
-  line-height: 1.3;
 }
 
 .actions,
@@ -253,6 +263,11 @@ dialog header button {
 .end-drain { fill: #05090e; stroke: #8d7063; stroke-width: 12; }
 .end-home { fill: var(--lamp); }
 
+@media (max-width: 64rem) {
+  .game > footer { column-gap: 1rem; }
+  footer > p { font-size: 0.82rem; }
+}
+
 @media (max-width: 44rem) {
   .game > header,
   .game > footer {
@@ -266,7 +281,6 @@ dialog header button {
   .tip { grid-area: 2 / span 2; font-size: 0.95rem; text-align: left; }
   .tools { gap: 0.15rem; }
   .score { gap: 0.6rem; }
-  .outlook { height: 3.3rem; font-size: 0.82rem; }
   .actions { grid-column: span 2; gap: 0.3rem; }
   .actions button { flex: 1; padding-inline: 0.3rem; }
 
@@ -288,7 +302,7 @@ dialog header button {
 
   .level-name { font-size: 1.1rem; }
   .tip,
-  .outlook { font-size: 0.82rem; }
+  footer > p { font-size: 0.82rem; }
 }
 
 @media (prefers-reduced-motion: no-preference) {

@@ -73,6 +73,7 @@ view Controls() {
       <div><dt>"Par"</dt><dd>{session.level.par}</dd></div>
     </dl>
     <p class="outlook" role="status"><span>{status()}</span></p>
+    <p class="outlook-room">"{narration.longest}{board.Device.finger.prompt}"</p>
     <div class="actions">
       <button disabled={not session.can_play} on.click={hint.think()}>
         <Icon name={icons.lightbulb}/>"Hint"

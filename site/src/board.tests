@@ -199,11 +199,22 @@ test "a tablet shows the whole of a preview, down to how to drop the twig" {
   expect outlook(tab).ends_with("Tap again to drop it.") and shows_whole_outlook(tab)
 }
 
-fn wordiest_gap(level: Level) -> Point {
+fn tap_wordiest_gap(tab: BrowserTab, level: Level) {
   chart = level.chart()
   id = chart.gutter.gap_ids().max_by(it => narration.preview(chart.gutter, chart.start, it).size)
     else panic("it has no gaps")
-  layout.along_gap(chart.gutter, id, 0.5)
+
+  // In a test, `bounding_box` may wrap the text on a small screen differently from the page itself.
+  // So this goes by the size that the page painted.
+  wait(500ms)
+  size = Point(canvas_number(tab, "width"), canvas_number(tab, "height"))
+  at = player.pixel_for(Camera(chart.gutter, size), layout.along_gap(chart.gutter, id, 0.5))
+  tab.finger_down(css("canvas"), at.x, at.y)
+  tab.finger_up()
+}
+
+fn canvas_number(tab: BrowserTab, name: Str) -> F64 {
+  tab.attribute(css("canvas"), name)?.to_float() else panic("it hasn't been painted")
 }
 
 test "each level's wordiest preview fits any screen, and doesn't move the gutter" {
@@ -215,7 +226,7 @@ test "each level's wordiest preview fits any screen, and doesn't move the gutter
   for index, level in levels.all {
     player.open_level(tab, index + 1)
     board = tab.bounding_box(css("canvas"))
-    tap(tab, wordiest_gap(level))
+    tap_wordiest_gap(tab, level)
     expect outlook(tab).ends_with("Tap again to drop it.") and shows_whole_outlook(tab)
     expect tab.bounding_box(css("canvas")) == board
 

@@ -3,6 +3,9 @@ import ./rules/drift { Scene }
 import ./rules/gutter { GapId, Gutter }
 import ./rules/search { Verdict }
 
+// The page keeps room for this much.
+pub const longest = "With the twig here, the boat meets a drain in 10 turns. A flow of 3 bursts a dam of 2. 10 units spill over the curb."
+
 pub fn outlook(gutter: Gutter, scene: Scene) -> Text {
   match gutter.junctions[scene.boat].kind {
     :home => "The boat is home."
@@ -42,11 +45,12 @@ fn destination(gutter: Gutter, scene: Scene) -> Text {
 fn warnings(gutter: Gutter, scene: Scene) -> Text {
   water = scene.water(gutter)
   var text = ""
-  for id in gutter.gap_ids() {
+  bursting = gutter.gap_ids().filter(id => water[id.from].current(id.side).bursts)
+  if bursting is [id] {
     current = water[id.from].current(id.side)
-    if current.bursts {
-      text += " A flow of {current.flow} bursts a dam of {scene.dam_size(id)}."
-    }
+    text += " A flow of {current.flow} bursts a dam of {scene.dam_size(id)}."
+  } else if not bursting.is_empty() {
+    text += " {bursting.size} dams burst."
   }
 
   spilled = water.sum(split => split.spilled)

@@ -1,10 +1,27 @@
 import ./rules/chart { Chart }
+import ./rules/levels
 
-test "the outlook gives the boat's fate, each burst and the spill" {
+test "the outlook gives the boat's fate, a burst and the spill" {
   Chart { gutter, start } = chart.parse("B\n 2\n  H", [4])
   expect outlook(gutter, start)
     == "Left alone, the boat is home in 1 turn. A flow of 3 bursts a dam of 2. 1 unit spills over the curb."
   expect preview(gutter, start, GapId { from: 0, side: :right })
     == "With the twig here, the boat is stranded. 4 units spill over the curb."
   expect outlook(gutter, start.drifted(gutter)) == "The boat is home."
+}
+
+test "dams that burst together are counted" {
+  Chart { gutter, start } = chart.parse("  H\n 1\nB\n 2\n  #", [6])
+  expect outlook(gutter, start) == "Left alone, the boat is home in 1 turn. 2 dams burst."
+}
+
+test "no preview is longer than the page has room for" (number: u8, drops: List<u8>) {
+  Chart { gutter, start } = levels.all[number % levels.all.size].chart()
+  gaps = gutter.gap_ids()
+  var scene = start
+  for drop in drops {
+    gap = gaps[drop % gaps.size]
+    expect preview(gutter, scene, gap).size <= longest.size
+    scene = Scene { ..scene, twig: gap }.drifted(gutter)
+  }
 }

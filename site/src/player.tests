@@ -35,8 +35,9 @@ fn camera_of(tab: BrowserTab) -> Camera {
 }
 
 // Where a point of the street is on the canvas.
-pub fn pixel(tab: BrowserTab, point: Point) -> Point {
-  camera = camera_of(tab)
+pub fn pixel(tab: BrowserTab, point: Point) -> Point { pixel_for(camera_of(tab), point) }
+
+pub fn pixel_for(camera: Camera, point: Point) -> Point {
   offset = (point - camera.center) * camera.scale
   camera.size / 2.0
     + (if camera.size.y > camera.size.x { Point(offset.y, -offset.x) } else { offset })
