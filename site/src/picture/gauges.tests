@@ -24,3 +24,9 @@ test "a flow is written in its own gap, and a column's spills are added up" {
   expect layout.gap_near(gutter, gauges[0].at) == GapId { from: 0, side: :right }
   expect layout.gap_near(gutter, gauges[1].at) == GapId { from: 1, side: :left }
 }
+
+test "of two dams that share 4 units, each is pressed by 2" {
+  Chart { gutter, start } = chart.parse("  #\n 2\nB\n 1\n  H", [4])
+  dams = read_all(gutter, start).filter(gauge => gauge.tone is :holding | :bursting)
+  expect dams.map(gauge => gauge.text) == ["2 ≤ 2", "2 > 1"]
+}
