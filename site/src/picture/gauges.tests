@@ -1,4 +1,6 @@
+import ../narration
 import ../rules/chart { Chart }
+import ../rules/fork { Side }
 
 const picture = `
     #
@@ -29,4 +31,39 @@ test "of two dams that share 4 units, each is pressed by 2" {
   Chart { gutter, start } = chart.parse("  #\n 2\nB\n 1\n  H", [4])
   dams = read_all(gutter, start).filter(gauge => gauge.tone is :holding | :bursting)
   expect dams.map(gauge => gauge.text) == ["2 ≤ 2", "2 > 1"]
+}
+
+// Every fork, with up to a flood of water, and with the twig in either gap or neither.
+fn every_fork() -> List<Chart> {
+  twigs: List<GapId?> = [none, GapId { from: 0, side: :left }, GapId { from: 0, side: :right }]
+  var forks = List<Chart>()
+  for left in ["/", ":", "1", "2", "3"] {
+    for right in ["\\", ":", "1", "2", "3"] {
+      for rain in 0..=17 {
+        Chart { gutter, start } = chart.parse("  #\n {left}\nB\n {right}\n  H", [rain])
+        for twig in twigs { forks.push(Chart { gutter, start: Scene { ..start, twig } }) }
+      }
+    }
+  }
+
+  forks
+}
+
+test "a dam's figure, drawn or in words, is what its gap would carry with no dams" {
+  for Chart { gutter, start } in every_fork() {
+    undammed = Scene { ..start, leaves: [] }.water(gutter)[0]
+    var figures = List<Text>(), warnings = List<Text>()
+    for side in Side.all {
+      (flow, leaves) = (undammed.current(side).flow, start.dam_size(GapId { from: 0, side }))
+      if leaves == 0 { continue }
+      figures.push(
+        if flow > leaves { "{flow} > {leaves} bursting" } else { "{flow} ≤ {leaves} holding" }
+      )
+      if flow > leaves { warnings.push("A flow of {flow} bursts a dam of {leaves}.") }
+    }
+
+    dams = read_all(gutter, start).filter(gauge => gauge.tone is :holding | :bursting)
+    expect dams.map(gauge => "{gauge.text} {gauge.tone.name}") == figures
+    if warnings is [warning] { expect narration.outlook(gutter, start).contains(warning) }
+  }
 }
