@@ -48,7 +48,7 @@ fn warnings(gutter: Gutter, scene: Scene) -> Text {
   bursting = gutter.gap_ids().filter(id => water[id.from].current(id.side).bursts)
   if bursting is [id] {
     current = water[id.from].current(id.side)
-    text += " A flow of {current.flow} bursts a dam of {scene.dam_size(id)}."
+    text += " A flow of {current.pressure} bursts a dam of {scene.dam_size(id)}."
   } else if not bursting.is_empty() {
     text += " {bursting.size} dams burst."
   }

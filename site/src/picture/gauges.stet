@@ -42,7 +42,7 @@ pub fn read_all(gutter: Gutter, scene: Scene) -> List<Gauge> {
 fn dam_gauge(gutter: Gutter, id: GapId, current: Current, leaves: Size) -> Gauge {
   at = layout.along_gap(gutter, id, 0.5) - layout.gap_direction(gutter, id).across() * 44.0
   if current.bursts {
-    Gauge { at, text: "{current.flow} > {leaves}", tone: :bursting }
+    Gauge { at, text: "{current.pressure} > {leaves}", tone: :bursting }
   } else {
     Gauge { at, text: "{current.pressure} ≤ {leaves}", tone: :holding }
   }
