@@ -67,3 +67,7 @@ test "a dam's figure, drawn or in words, is what its gap would carry with no dam
     if warnings is [warning] { expect narration.outlook(gutter, start).contains(warning) }
   }
 }
+
+test "the boat's way is marked in white when it's through a bursting dam" {
+  expect readings(5, none).has("3 strongest")
+}
