@@ -71,3 +71,15 @@ test "a dam's figure, drawn or in words, is what its gap would carry with no dam
 test "the boat's way is marked in white when it's through a bursting dam" {
   expect readings(5, none).has("3 strongest")
 }
+
+test "a fork's figures add up to its water, and the white one is in the gap that the boat takes" {
+  for Chart { gutter, start } in every_fork() {
+    gauges = read_all(gutter, start).filter(gauge => gauge.tone is not :holding | :bursting)
+    units = gauges.filter_map(gauge => gauge.text.replace("spills ", "").to_int())
+    expect units.sum() == gutter.total_rain
+
+    taken = gutter.gap_ids().filter(id => gutter.gap(id).to == start.drifted(gutter).boat)
+    white = gauges.filter(gauge => gauge.tone == :strongest)
+    expect white.filter_map(gauge => layout.gap_near(gutter, gauge.at)) == taken
+  }
+}
