@@ -15,11 +15,13 @@ pub fn read_all(gutter: Gutter, scene: Scene) -> List<Gauge> {
   var gauges = List<Gauge>()
   for id in gutter.gap_ids() {
     current = water[id.from].current(id.side)
-    if scene.dam_size(id) > 0 {
-      gauges.push(dam_gauge(gutter, id, current, scene.dam_size(id)))
-    } else if current.flow > 0 {
+    leaves = scene.dam_size(id)
+    if leaves > 0 { gauges.push(dam_gauge(gutter, id, current, leaves)) }
+    if current.flow > 0 {
+      // A bursting dam's flow is written just past it, so as not to hide its leaves.
+      at = layout.along_gap(gutter, id, if leaves > 0 { 0.76 } else { 0.5 })
       tone: Tone = if water[id.from].strongest() == id.side { :strongest } else { :weaker }
-      gauges.push(Gauge { at: layout.along_gap(gutter, id, 0.5), text: "{current.flow}", tone })
+      gauges.push(Gauge { at, text: "{current.flow}", tone })
     }
   }
 

@@ -16,8 +16,10 @@ fn readings(rain: Size, twig: GapId?) -> List<Text> {
 }
 
 expect readings(2, none) == ["1 ≤ 2 holding", "2 strongest"]
-expect readings(5, none) == ["3 > 2 bursting", "2 weaker"]
-expect readings(7, GapId { from: 0, side: :right }) == ["3 > 2 bursting", "spills 4 spilling"]
+expect readings(5, none) == ["3 > 2 bursting", "3 strongest", "2 weaker"]
+
+expect readings(7, GapId { from: 0, side: :right })
+  == ["3 > 2 bursting", "3 strongest", "spills 4 spilling"]
 
 test "a flow is written in its own gap, and a column's spills are added up" {
   Chart { gutter, start } = chart.parse("B\n :\n  H\n /\no", [5, 9])
@@ -66,10 +68,6 @@ test "a dam's figure, drawn or in words, is what its gap would carry with no dam
     expect dams.map(gauge => "{gauge.text} {gauge.tone.name}") == figures
     if warnings is [warning] { expect narration.outlook(gutter, start).contains(warning) }
   }
-}
-
-test "the boat's way is marked in white when it's through a bursting dam" {
-  expect readings(5, none).has("3 strongest")
 }
 
 test "a fork's figures add up to its water, and the white one is in the gap that the boat takes" {
