@@ -106,16 +106,31 @@ fn marks(chart: Chart) -> Map<(Int, Int), u8> {
   drawn
 }
 
-// The reader passes over a mark that's out of place, such as a gap that leads from no junction.
-test "every mark in a level's picture is read as it's drawn, and there's one home" {
-  level = all[each(0..all.size)]
+fn written_marks(picture: Str) -> Map<(Int, Int), u8> {
   var written = Map<(Int, Int), u8>()
-  for y, row in level.picture.lines() {
+  for y, row in picture.lines() {
     for x, mark in row.bytes {
       if mark != ' ' { written[(x, y)] = mark }
     }
   }
 
+  written
+}
+
+test "every mark in a level's picture is read as it's drawn, and there's one home" {
+  level = all[each(0..all.size)]
+  written = written_marks(level.picture)
   expect marks(level.chart()) == written
   expect written.count((_, mark) => mark == 'H') == 1
+}
+
+test "with any one slip, a level's picture is either refused or read as it's drawn" {
+  level = all[each(0..all.size)]
+  for at in 0..level.picture.size {
+    for slip in ["", " ", "o", "B", "H", "#", "/", "\\", ":", "0", "2", "x"] {
+      picture = "{level.picture[..at]}{slip}{level.picture[at + 1..]}"
+      slipped = chart.parse(picture, level.rain) catch _ { continue }
+      expect marks(slipped) == written_marks(picture)
+    }
+  }
 }
