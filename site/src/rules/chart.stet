@@ -10,7 +10,7 @@ import ./gutter { Gap, GapId, Gutter, Junction, Kind }
 
 pub data Chart { gutter: Gutter, start: Scene } where start.fits(gutter)
 
-pub type ChartError = unknown_mark | loose_gap | no_boat | wrong_rain
+pub type ChartError = unknown_mark | misplaced_mark | loose_gap | no_boat | second_boat | wrong_rain
 
 // `rain` is the water that enters at each junction of the first column, from the curb outward.
 pub fn parse(picture: Str, rain: [Size]) -> Chart fails ChartError {
@@ -33,7 +33,12 @@ pub fn parse(picture: Str, rain: [Size]) -> Chart fails ChartError {
 
   boat = places.find_where(((column, lane)) => mark_at(rows, 2 * column, 2 * lane) == 'B')
     else fail ChartError.no_boat
+  if picture.bytes.count(mark => mark == 'B') > 1 { fail ChartError.second_boat }
+
+  // Any mark that didn't become a junction or a gap has been passed over.
   gutter = Gutter.from_junctions(junctions) else panic("gaps always lead to the next column")
+  marks = picture.bytes.count(mark => not mark.is_space())
+  if marks != places.size + gutter.gap_ids().size { fail ChartError.misplaced_mark }
   Chart { gutter, start: Scene { boat, leaves: read_leaves(rows, places) } }
 }
 
@@ -73,6 +78,7 @@ fn read_gap(rows: [Str], places: [(Int, Int)], place: (Int, Int), side: Side) ->
   if mark == ' ' { return none }
   to = places.find((place.0 + 1, place.1 + side.lane_step)) else fail ChartError.loose_gap
   match mark {
+    '/' | '\\' if (mark == '/') != (side == :left) => fail ChartError.misplaced_mark
     '/' | '\\' => Gap { to, width: :wide }
     ':' | '1'..='9' => Gap { to, width: :narrow }
     else => fail ChartError.unknown_mark

@@ -28,8 +28,7 @@ test "a faulty chart is refused" {
   expect parse("B\n :", [1]) fails ChartError.loose_gap
   expect parse("o", [1]) fails ChartError.no_boat
   expect parse("B", [1, 2]) fails ChartError.wrong_rain
-}
-
-test "a dam that's drawn one place too far along is refused" {
-  expect parse("B\n  2\n  H", [4]) fails _
+  expect parse("B B", [1]) fails ChartError.second_boat
+  expect parse("B\n  2\n  H", [4]) fails ChartError.misplaced_mark
+  expect parse("B\n /\n  H", [4]) fails ChartError.misplaced_mark
 }
