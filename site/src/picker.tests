@@ -63,3 +63,21 @@ test "a lost boat earns nothing, and a damaged logbook counts as empty" {
   expect wait_for_ending(tab).starts_with("Down the drain")
   expect results(tab) == ["0 of 36 stars", "Par 1", "Par 2"]
 }
+
+// Results are kept under the levels' names, so renaming a level would lose everyone's stars in it.
+test "a logbook that a player already has keeps each gutter's own result" {
+  logbook = `
+    {"fewest_moves": {
+      "After the Storm": 1, "One Twig, Two Turns": 2, "The First Dam": 3, "Full to the Brim": 4,
+      "Breaking Point": 5, "A Light Touch": 6, "Stronger Together": 7, "Wait for It": 8,
+      "Old Dam, New Dam": 9, "The Long Way Round": 10, "Cloudburst": 11, "Home by Lamplight": 12
+    }}
+    `
+  tab = open_game()
+  tab.store(:local, "logbook", logbook)
+  tab.reload()
+  tab.click("Gutters")
+  shown = tab.texts(css(".picker small"))
+  for number in 1..=12 { expect shown[number - 1].ends_with(", best {number}") }
+  expect tab.is_visible("16 of 36 stars")
+}
