@@ -46,6 +46,7 @@ fn Scene.dams(self, gutter: Gutter) -> List<Dams> {
 pub fn Scene.water(self, gutter: Gutter) -> List<Split> {
   require @fits(gutter)
   claim never panics
+  claim terminates
   claim flow.is_balanced(gutter, result)
   claim every from in 0..result.size {
     dams = Dams {
@@ -140,6 +141,7 @@ fn carry_leaf(gutter: Gutter, water: [Split], leaf: Leaf) -> Leaf {
 pub fn Scene.drifted(self, gutter: Gutter) -> Scene {
   require @fits(gutter)
   claim never panics
+  claim terminates
   claim result.fits(gutter)
   claim result.twig == @twig and result.leaves.size == @leaves.size
   claim is_boat_step(gutter, @water(gutter), @boat, result.boat)
