@@ -11,6 +11,18 @@ It's written in Stet, whose pages are experimental. It has only been tried in Ch
     stet prove --thorough
     stet test --thorough --scripts    # the page's tests need Chromium
 
+## Open questions
+
+- **Should the water that one dam turns aside press on the dam beside it?** Today it doesn't, though
+  the water that the twig turns aside does. So in The Long Way Round, 3 units can spill past a dam
+  of 2 that holds. The other rule would change no level's par.
+- **Should any dam be unbreakable?** A narrow gap holds 3, so three leaves stand any flood. Counting
+  all the water at the junction would let them burst, and would mean redesigning the levels.
+- **Should a voyage that's under way be kept?** A reload loses it. So do Restart and choosing the
+  same gutter again, and Undo can't bring it back.
+- **Should a phone be able to zoom the gutter?** In the longest ones, a dam's figure covers part of
+  its neighbor's.
+
 ## Playing
 
 | To | Mouse | Touch | Keys |
@@ -74,7 +86,8 @@ and forecasting are also proved to end, and never to panic, on a scene that fits
 
 - The forecast is just what drifting does, until the boat leaves the gutter or nothing moves. The
   boat's fate is where it is then, and drifting never changes that.
-- The page records a voyage only if its fate is home, and from then on takes no turn but a drift.
+- The page records a voyage only if its fate is home, and in such a position takes no turn but a
+  drift.
 - Entering a result keeps the better of the old and the new, and leaves other levels' alone. Given
   the moves and the par, the stars are as above.
 
@@ -97,15 +110,17 @@ keep it true.
 - That the search reaches a verdict, and that the other code never panics. Hints are set beside a
   separate, exhaustive search at up to 250 positions in each level, and in random gutters. In those,
   asking afresh at every turn also gets home in the moves that were first promised.
-- Reading the levels, which are drawn again and compared with their pictures. Both searches agree
-  with each par.
-- The page: that a won boat does sail on, that its result reaches the browser's storage under the
-  right level, that a hint goes when the position changes, and Undo. No test has a search that lasts
-  more than a frame.
+- Reading the levels, which are drawn again and compared with their pictures. A picture with any one
+  slip is refused, or read as it's drawn. Both searches agree with each par.
+- The page: that a won boat does sail on, that its result reaches the browser's storage with the
+  right moves and under the right level, that a hint goes when the position changes, and Undo. A
+  search that lasts more than a frame has only been tried by hand.
 - What the page shows. Tests play all twelve levels by mouse and the first by touch and by keys, and
   read back the words, scores and saved results. On the canvas they check pixels for the boat, its
   course, the water, the strongest branch and the hint. The figures there are checked before they're
-  drawn, and the rest by eye.
+  drawn, for every kind of fork, and the rest by eye.
+- That the pointer and the picture agree on a canvas of any shape, and that a preview's words fit on
+  seven sizes of screen.
 - Which sounds a turn makes. Nobody has listened to them.
 
 ## The code
