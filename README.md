@@ -11,18 +11,6 @@ It's written in Stet, whose pages are experimental. It has only been tried in Ch
     stet prove --thorough
     stet test --thorough --scripts    # the page's tests need Chromium
 
-## Open questions
-
-- **Should the water that one dam turns aside press on the dam beside it?** Today it doesn't, though
-  the water that the twig turns aside does. So in The Long Way Round, 3 units can spill past a dam
-  of 2 that holds. The other rule would change no level's par.
-- **Should any dam be unbreakable?** A narrow gap holds 3, so three leaves stand any flood. Counting
-  all the water at the junction would let them burst, and would mean redesigning the levels.
-- **Should a voyage that's under way be kept?** A reload loses it. So do Restart and choosing the
-  same gutter again, and Undo can't bring it back.
-- **Should a phone be able to zoom the gutter?** In the longest ones, a dam's figure covers part of
-  its neighbor's.
-
 ## Playing
 
 | To | Mouse | Touch | Keys |
@@ -38,6 +26,10 @@ the boat sails home by itself. Par earns three stars, one move more earns two, a
 home earns one. Hints and Undo cost nothing. The browser keeps your best results, but not a voyage
 that's under way. A double click on the gutter counts as one click.
 
+Choosing the gutter that you're in only closes the list, even while the boat sails home by itself.
+Once the boat is home or down a drain, it starts that gutter afresh. A hint arrives however slow the
+device, unless you've moved on. After your first move, it gives both the moves to come and the total.
+
 ## The rules
 
 The brief gives three:
@@ -52,8 +44,11 @@ Where it's silent, this page decides:
 - Water divides evenly, and an odd unit goes left. A wide gap holds 8 and a narrow one 3. What won't
   fit takes the other gap, or else spills over the curb, however far from it the junction is.
 - Water that reaches a drain, or the child's puddle, counts as leaving.
-- The flow against a dam is what its gap would carry if that junction had no dams. So a dam of three
-  leaves never bursts, and nor does one that has the twig in front of it.
+- The flow against a dam is what its gap would carry if that dam alone were gone. The gap beside it
+  counts as closed if it has the twig or a dam that holds, and as open if its dam is bursting. So a
+  dam of three leaves never bursts, and nor does one that has the twig in front of it.
+- A dam bursts just when that flow exceeds its leaves. Where either of two dams could burst and so
+  relieve the other, only the one with fewer leaves does, or the left one on a tie.
 - A dam that holds lets nothing through, so no more leaves reach it. Leaves have to meet first to
   make a bigger one. When it bursts, its leaves float on.
 - The boat fits any gap. Where no water leaves a junction, whatever floats there waits.
