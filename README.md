@@ -66,8 +66,11 @@ and forecasting are also proved to end, and never to panic, on a scene that fits
   ends up there, or over the curb.
 - Water divides evenly, with an odd unit going left, up to 8 in a wide gap and 3 in a narrow one.
   None passes the twig or a dam that holds, and it spills only when no open gap has room.
-- The flow against a dam is what its gap would carry if that junction had no dams. The dam bursts
-  just when that exceeds its leaves.
+- The flow against a dam is what its gap would carry if that dam alone were gone, with a holding dam
+  beside it closing its gap as the twig would. The dam bursts just when that exceeds its leaves.
+  Where either of two could burst, it's the one with fewer leaves, or the left on a tie.
+- A dam that bursts carries more water than it has leaves. Water never spills past a holding dam that
+  the spill alone, up to its gap's room, would burst. A gap with the twig in it has no room.
 
 **A turn:**
 

@@ -76,11 +76,20 @@ test "pointing at a gap shows what the twig would do there, and changes nothing"
   expect shows_water(tab, 1, 1, :left) and moves(tab) == "0"
 }
 
+test "the page warns of a dam that bursts because the one beside it holds" {
+  tab = open_game()
+  player.open_level(tab, 10)
+  click_at(tab, gap(0, 3, :left))
+  expect outlook(tab)
+    == "Left alone, the boat meets a drain in 4 turns. A flow of 3 bursts a dam of 2. 1 unit spills over the curb."
+}
+
 test "reading the rules doesn't disturb the voyage" {
   tab = open_game()
   click_at(tab, gap(2, 4, :left))
   tab.click("Rules")
   expect tab.has_text(role(:dialog), "A wide gap holds 8, and a narrow, mossy one holds 3.")
+  expect tab.has_text(role(:dialog), "A dam that holds turns water onto the dam beside it")
   tab.press("escape")
   expect tab.count(role(:dialog)) == 0 and moves(tab) == "1"
 }

@@ -32,7 +32,9 @@ pub view Help(on.close) {
       </dd>
       <dt><span class="gauge bursting">"3 > 2"</span></dt>
       <dd>
-        "With more flow than leaves, the dam bursts on the next turn, and its leaves float on."
+        "With more flow than leaves, the dam bursts on the next turn, and its leaves float on. "
+        "A dam that holds turns water onto the dam beside it, just as the twig does, "
+        "and if either could burst, only the one with fewer leaves does, or the left on a tie."
       </dd>
     </dl>
     <details>

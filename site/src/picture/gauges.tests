@@ -1,6 +1,7 @@
 import ../narration
 import ../rules/chart { Chart }
 import ../rules/fork { Side }
+import ../rules/levels
 
 const picture = `
     #
@@ -29,10 +30,52 @@ test "a flow is written in its own gap, and a column's spills are added up" {
   expect layout.gap_near(gutter, gauges[1].at) == GapId { from: 1, side: :left }
 }
 
-test "of two dams that share 4 units, each is pressed by 2" {
-  Chart { gutter, start } = chart.parse("  #\n 2\nB\n 1\n  H", [4])
-  dams = read_all(gutter, start).filter(gauge => gauge.tone is :holding | :bursting)
-  expect dams.map(gauge => gauge.text) == ["2 ≤ 2", "2 > 1"]
+// A fork's figures, with a dam of so many leaves in each gap.
+fn between_dams(left: Int, right: Int, rain: Size) -> List<Text> {
+  Chart { gutter, start } = chart.parse("  #\n {left}\nB\n {right}\n  H", [rain])
+  read_all(gutter, start).map(gauge => gauge.text)
+}
+
+test "of two equal dams the left bursts first, and both do in a flood" {
+  expect between_dams(2, 2, 3) == ["3 > 2", "3", "1 ≤ 2"]
+  expect between_dams(2, 2, 4) == ["3 > 2", "3", "2 ≤ 2", "spills 1"]
+  expect between_dams(2, 2, 6) == ["3 > 2", "3", "3 > 2", "3"]
+}
+
+test "the dam with fewer leaves bursts, under the water that the other turns aside" {
+  expect between_dams(2, 1, 3) == ["2 ≤ 2", "3 > 1", "3"]
+  expect between_dams(2, 1, 4) == ["2 ≤ 2", "3 > 1", "3", "spills 1"]
+  expect between_dams(1, 3, 3) == ["3 > 1", "3", "1 ≤ 3"]
+}
+
+fn gap_at(gutter: Gutter, column: Int, lane: Int, side: Side) -> GapId {
+  from = gutter.junctions.find_where(it => it.column == column and it.lane == lane)
+  GapId { from: from else panic("there's no such junction"), side }
+}
+
+fn last_two_dams(gutter: Gutter, scene: Scene) -> List<Text> {
+  dams = read_all(gutter, scene).filter(gauge => gauge.tone is :holding | :bursting)
+  dams[dams.size - 2..].map(gauge => gauge.text)
+}
+
+test "in The Long Way Round, 3 units burst the dam of 2 that stands beside a dam of 3" {
+  Chart { gutter, start } = levels.all[9].chart()
+  (left, right) = (gap_at(gutter, 9, 4, :left), gap_at(gutter, 9, 4, :right))
+  scene = Scene { ..start, twig: gap_at(gutter, 0, 3, :left) }.drifted(gutter)
+  split = scene.water(gutter)[left.from]
+  expect (split.arriving, split.right.flow, split.spilled) == (3, 3, 0)
+  expect last_two_dams(gutter, scene) == ["2 ≤ 3", "3 > 2"]
+
+  next = scene.drifted(gutter)
+  expect (next.dam_size(left), next.dam_size(right)) == (3, 0)
+}
+
+test "left alone, those dams both hold, and 2 units spill" {
+  Chart { gutter, start } = levels.all[9].chart()
+  scene = start.drifted(gutter)
+  split = scene.water(gutter)[gap_at(gutter, 9, 4, :left).from]
+  expect (split.arriving, split.spilled) == (2, 2)
+  expect last_two_dams(gutter, scene) == ["2 ≤ 3", "2 ≤ 2"]
 }
 
 // Every fork, with up to a flood of water, and with the twig in either gap or neither.
@@ -51,12 +94,19 @@ fn every_fork() -> List<Chart> {
   forks
 }
 
-test "a dam's figure, drawn or in words, is what its gap would carry with no dams" {
+// Clears a fork of leaves. If the dam beside this gap outlasts a turn, the twig takes its place.
+fn flow_if_gone(gutter: Gutter, scene: Scene, side: Side) -> Size {
+  if scene.twig == GapId { from: 0, side } { return 0 }
+  beside = GapId { from: 0, side: if side == :left { :right } else { :left } }
+  twig = if scene.drifted(gutter).dam_size(beside) > 0 { beside } else { scene.twig }
+  Scene { boat: scene.boat, twig }.water(gutter)[0].current(side).flow
+}
+
+test "a dam's figure, drawn or in words, is what its gap would carry if it alone were gone" {
   for Chart { gutter, start } in every_fork() {
-    undammed = Scene { ..start, leaves: [] }.water(gutter)[0]
     var figures = List<Text>(), warnings = List<Text>()
     for side in Side.all {
-      (flow, leaves) = (undammed.current(side).flow, start.dam_size(GapId { from: 0, side }))
+      (flow, leaves) = (flow_if_gone(gutter, start, side), start.dam_size(GapId { from: 0, side }))
       if leaves == 0 { continue }
       figures.push(
         if flow > leaves { "{flow} > {leaves} bursting" } else { "{flow} ≤ {leaves} holding" }

@@ -9,7 +9,7 @@ pub table Side | lane_step: Int {
 // gap there or the twig lies across it. `leaves` is the size of its dam, which is 0 if it has none.
 pub data Branch { room: Size = 0, leaves: Size = 0 }
 
-// `pressure` is the flow that the branch would have if the junction had no dams.
+// `pressure` is the flow that the branch would have if its own dam alone were gone.
 pub data Current { flow: Size = 0, pressure: Size = 0, bursts: Bool = false }
 
 // `drained` is the water that leaves the gutter here, down a drain or into the child's puddle.
@@ -57,16 +57,43 @@ spec fn is_full(branch: Branch, current: Current) -> Bool {
   current.flow == branch.room or (branch.leaves > 0 and not current.bursts)
 }
 
-// The whole rule for an open junction. The water presses as if there were no dams, the weak ones
-// burst, and it's then shared among the gaps that are open.
+spec fn stands_spill(branch: Branch, current: Current, spilled: Int) -> Bool {
+  if branch.leaves > 0 and not current.bursts { min(spilled, branch.room) <= branch.leaves }
+}
+
+// Whether an even share between these rooms gives `units` to one side.
+spec fn is_share_of(side: Side, units: Int, water: Int, left_room: Int, right_room: Int) -> Bool {
+  rest = min(water, left_room + right_room) - units
+  if side == :left {
+    is_even_share(water, left_room, right_room, units, rest)
+  } else {
+    is_even_share(water, left_room, right_room, rest, units)
+  }
+}
+
+// Whether the dam on this side has burst and relieved the other, where it could have been the other
+// way round: with this gap closed the other dam would burst, and this one would then hold.
+spec fn could_swap(split: Split, side: Side, burst: Branch, other: Branch) -> Bool {
+  beside = if side == :left { split.right } else { split.left }
+  own_share = min(split.arriving, burst.room + other.room) - beside.pressure
+  split.current(side).bursts
+    and not beside.bursts
+    and 0 < other.leaves < min(split.arriving, other.room)
+    and own_share <= burst.leaves
+}
+
+// The whole rule for an open junction. Each dam is pressed by what its gap would carry if it alone
+// were gone, and the weak ones burst. Where either of two could, it's the one with fewer leaves, or
+// the left. The water is then shared among the gaps that are open.
 pub spec fn is_division(split: Split, left: Branch, right: Branch) -> Bool {
   (left_open, right_open) = (open_room(left, split.left), open_room(right, split.right))
   split.drained == 0
-    and is_even_share(
-      split.arriving, left.room, right.room, split.left.pressure, split.right.pressure,
-    )
+    and is_share_of(:left, split.left.pressure, split.arriving, left.room, right_open)
+    and is_share_of(:right, split.right.pressure, split.arriving, left_open, right.room)
     and obeys_dam(left, split.left)
     and obeys_dam(right, split.right)
+    and (if could_swap(split, :left, left, right) { left.leaves <= right.leaves })
+    and (if could_swap(split, :right, right, left) { right.leaves < left.leaves })
     and is_even_share(split.arriving, left_open, right_open, split.left.flow, split.right.flow)
 }
 
@@ -74,38 +101,66 @@ pub fn divide(arriving: Size, left: Branch, right: Branch) -> Split {
   claim result.arriving == arriving and is_division(result, left, right)
   claim result.left.flow <= left.room and result.right.flow <= right.room
 
-  // Water spills only when it has nowhere else to go.
+  // Water spills only when it has nowhere else to go, and never past a dam that it would burst.
   claim if result.spilled > 0 { is_full(left, result.left) and is_full(right, result.right) }
+  claim stands_spill(left, result.left, result.spilled)
+    and stands_spill(right, result.right, result.spilled)
 
-  // No dam is pressed by water that isn't there.
-  claim result.left.pressure + result.right.pressure <= arriving
+  // No dam is pressed by water that isn't there, and one that bursts carries all that pressed it.
+  claim every side: Side {
+    current = result.current(side)
+    current.pressure <= arriving and (if current.bursts { current.flow == current.pressure })
+  }
 
-  (left_pressure, right_pressure) = share(arriving, left.room, right.room)
-  left_room = if left.holds_back(left_pressure) { 0 } else { left.room }
-  right_room = if right.holds_back(right_pressure) { 0 } else { right.room }
+  (left_room, right_room) = open_rooms(arriving, left, right)
   (left_flow, right_flow) = share(arriving, left_room, right_room)
 
   Split {
     arriving,
-    left: left.carry(left_flow, left_pressure),
-    right: right.carry(right_flow, right_pressure),
+    left: left.carry(left_flow, share(arriving, left.room, right_room).0),
+    right: right.carry(right_flow, share(arriving, left_room, right.room).1),
     spilled: arriving - left_flow - right_flow,
   }
+}
+
+// The room in each gap, which is none where a dam holds.
+fn open_rooms(arriving: Size, left: Branch, right: Branch) -> (Size, Size) {
+  (left_share, right_share) = share(arriving, left.room, right.room)
+  if not left.holds_back(left_share) {
+    return (left.room, if right.holds_back(right_share) { 0 } else { right.room })
+  }
+
+  if not right.holds_back(right_share) { return (0, right.room) }
+
+  // Each dam stands its own share, and turns it on the other. If one bursts, the other is relieved.
+  left_gives = not left.holds_back(min(arriving, left.room))
+  right_gives = not right.holds_back(min(arriving, right.room))
+  if left_gives and (left.leaves <= right.leaves or not right_gives) { return (left.room, 0) }
+  (0, if right_gives { right.room } else { 0 })
 }
 
 fn Branch.carry(self, flow: Size, pressure: Size) -> Current {
   Current { flow, pressure, bursts: @leaves > 0 and flow > 0 }
 }
 
-// The flow against a dam is what its gap would carry if the junction had no dams.
-pub proof fn pressure_is_the_undammed_flow(
-  arriving: Size,
-  left: Branch,
-  right: Branch,
-  side: Side,
-) {
-  claim divide(arriving, left, right).current(side).pressure
-    == divide(arriving, Branch { room: left.room }, Branch { room: right.room }).current(side).flow
+// A dam that holds turns water aside just as the twig does, and one that bursts is as good as gone.
+pub proof fn a_holding_dam_is_like_the_twig(arriving: Size, left: Branch, right: Branch) {
+  split = divide(arriving, left, right)
+  left_bare = Branch { room: if left.leaves > 0 and not split.left.bursts { 0 } else { left.room } }
+  right_bare = Branch {
+    room: if right.leaves > 0 and not split.right.bursts { 0 } else { right.room },
+  }
+
+  claim split.left == divide(arriving, left, right_bare).left
+  claim split.right == divide(arriving, left_bare, right).right
+}
+
+// With no dam beside it, the flow against a dam is what its gap would carry with no dams at all.
+pub proof fn a_lone_dam_meets_the_undammed_flow(arriving: Size, left: Branch, right: Branch) {
+  split = divide(arriving, left, right)
+  undammed = divide(arriving, Branch { room: left.room }, Branch { room: right.room })
+  claim if right.leaves == 0 { split.left.pressure == undammed.left.flow }
+  claim if left.leaves == 0 { split.right.pressure == undammed.right.flow }
 }
 
 pub fn drain(arriving: Size) -> Split { Split { arriving, drained: arriving } }

@@ -41,10 +41,49 @@ test "of two dams, the weaker can burst alone" {
   expect flows(split) == (0, 3, 1)
 }
 
-test "the water that one dam turns aside doesn't press on the other" {
+test "the water that one dam turns aside presses on the other" {
   split = divide(4, dam(3), dam(2))
-  expect split.right == Current { flow: 0, pressure: 2 }
-  expect flows(split) == (0, 0, 4)
+  expect split.left == Current { flow: 0, pressure: 2 }
+  expect split.right == Current { flow: 3, pressure: 3, bursts: true }
+  expect flows(split) == (0, 3, 1)
+}
+
+// The rule as README.md words it. It tries each choice of dams to burst, and keeps those that fit.
+fn slow_currents(water: Size, left: Branch, right: Branch) -> (Current, Current) {
+  var fitting = List<(Current, Current)>()
+  for (left_bursts, right_bursts) in [(false, false), (true, false), (false, true), (true, true)] {
+    left_room = if left.leaves == 0 or left_bursts { left.room } else { 0 }
+    right_room = if right.leaves == 0 or right_bursts { right.room } else { 0 }
+    on_left = share(water, left.room, right_room).0
+    on_right = share(water, left_room, right.room).1
+    if left_bursts != (0 < left.leaves < on_left) { continue }
+    if right_bursts != (0 < right.leaves < on_right) { continue }
+    (left_flow, right_flow) = share(water, left_room, right_room)
+    fitting.push(
+      (
+        Current { flow: left_flow, pressure: on_left, bursts: left_bursts },
+        Current { flow: right_flow, pressure: on_right, bursts: right_bursts },
+      )
+    )
+  }
+
+  match fitting {
+    [only] => only
+    [by_left, by_right] => if left.leaves <= right.leaves { by_left } else { by_right }
+    else => panic("the rule doesn't settle this fork")
+  }
+}
+
+test "the dams that burst are those that trying every choice finds" {
+  (left_room, right_room) = (each(0, 3, 8), each(0, 3, 8))
+  for water in 0..=17 {
+    for leaves in 0..36 {
+      left = Branch { room: left_room, leaves: leaves / 6 }
+      right = Branch { room: right_room, leaves: leaves % 6 }
+      split = divide(water, left, right)
+      expect (split.left, split.right) == slow_currents(water, left, right)
+    }
+  }
 }
 
 test "sharing is the same as dealing out units in turn" (water: u8, left_room: u8, right_room: u8) {
