@@ -22,7 +22,7 @@ pub view Picker(on.close) {
             aria-current={if index == session.level_index { "true" } else { "false" }}
             autofocus={index == session.level_index}
             on.click={
-              session.open_level(index)
+              session.choose_level(index)
               on.close()
             }
           >

@@ -1,10 +1,13 @@
 import test_tabs { BrowserTab, css, wait }
-import ./player { click_at, gap, level_name, open_game, open_level, wait_for_ending }
+import ./player {
+  click_at, gap, level_name, moves, open_game, open_level, outlook, wait_for_ending,
+}
 
 with test_tabs
 
 fn win_first_level(tab: BrowserTab, wastes_a_move: Bool) {
   open_level(tab, 1)
+  tab.press("r")
   if wastes_a_move { click_at(tab, gap(2, 4, :left)) }
   click_at(tab, gap(1, 1, :left))
 }
@@ -52,6 +55,42 @@ test "changing gutters while the boat sails home leaves the new one untouched" {
   open_level(tab, 12)
   wait(3s)
   expect player.shows_boat(tab, 0, 0) and tab.texts(css(".score dd")) == ["0", "4"]
+}
+
+test "choosing the gutter that I'm in keeps the position, the moves and Undo" {
+  tab = open_game()
+  open_level(tab, 12)
+  at_start = outlook(tab)
+  click_at(tab, gap(1, 1, :left))
+  after_move = outlook(tab)
+  if each(true, false) {
+    open_level(tab, 12)
+  } else {
+    tab.click("Gutters")
+    tab.press("enter")
+  }
+
+  expect tab.count(css(".picker")) == 0
+  expect moves(tab) == "1" and outlook(tab) == after_move and after_move != at_start
+  tab.click("Undo")
+  expect moves(tab) == "0" and outlook(tab) == at_start and tab.is_disabled("Undo")
+}
+
+test "choosing it lets a boat that's sailing home arrive" {
+  tab = open_game()
+  win_first_level(tab, false)
+  open_level(tab, 1)
+  expect wait_for_ending(tab).starts_with("Safe home! 1 twig move.")
+}
+
+test "choosing it starts afresh once the boat is home, or down a drain" {
+  tab = open_game()
+  (twig, ending) = each((gap(1, 1, :left), "Safe home!"), (gap(2, 4, :left), "Down the drain"))
+  click_at(tab, twig)
+  tab.press("d")
+  expect wait_for_ending(tab).starts_with(ending)
+  open_level(tab, 1)
+  expect moves(tab) == "0" and tab.is_disabled("Undo") and tab.count(css(".ending")) == 0
 }
 
 test "a lost boat earns nothing, and a damaged logbook counts as empty" {

@@ -34,6 +34,11 @@ pub fn open_level(index: Int) {
   settle()
 }
 
+// Choosing the level that's being played doesn't throw away a voyage that's under way.
+pub fn choose_level(index: Int) {
+  if index != @level_index or @voyage.scene.is_over(@chart.gutter) { open_level(index) }
+}
+
 pub fn restart() { open_level(@level_index) }
 
 pub fn take_back() {
