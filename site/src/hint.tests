@@ -22,7 +22,7 @@ test "a hint goes after the next turn, and a new one starts from there" {
   wait(2s)
   expect outlook(tab).starts_with("Left alone") and not is_ringed(tab, player.gap(0, 3, :left))
   tab.press("h")
-  expect outlook(tab) == "Let everything drift. You can finish in 2 moves."
+  expect outlook(tab) == "Let everything drift. You can finish in 1 more move, 2 in all."
 }
 
 test "a hint goes when the player drifts, steps back, restarts or changes gutters" {
@@ -43,7 +43,7 @@ test "a hint owns up when par, or home, is out of reach" {
   click_at(tab, player.gap(2, 4, :left))
   tab.click("Hint")
   expect outlook(tab)
-    == "Drop the twig in the gold ring. You can finish in 2 moves, or go back to make par."
+    == "Drop the twig in the gold ring. You can finish in 1 more move, 2 in all, or go back to make par."
 
   open_level(tab, 2)
   for _ in 0..3 { tab.click("Drift") }

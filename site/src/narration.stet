@@ -27,9 +27,16 @@ pub fn advice(verdict: Verdict, moves_made: Int, par: Int) -> Text {
     "Let everything drift."
   }
 
-  total = moves_made + plan.count(turn => turn is :drop(_))
+  to_come = plan.count(turn => turn is :drop(_))
+  total = moves_made + to_come
+  moves = if moves_made == 0 {
+    total.with_noun("move", "moves")
+  } else {
+    "{to_come.with_noun("more move", "more moves")}, {total} in all"
+  }
+
   otherwise = if total > par { ", or go back to make par" } else { "" }
-  "{step} You can finish in {total.with_noun("move", "moves")}{otherwise}."
+  "{step} You can finish in {moves}{otherwise}."
 }
 
 fn destination(gutter: Gutter, scene: Scene) -> Text {
