@@ -76,6 +76,12 @@ test "pointing at a gap shows what the twig would do there, and changes nothing"
   expect shows_water(tab, 1, 1, :left) and moves(tab) == "0"
 }
 
+test "the tip of the first level with a dam says how to read its figure" {
+  tab = open_game()
+  player.open_level(tab, 3)
+  expect tab.has_text(css(".tip"), "“1 ≤ 2” is a flow of 1 on 2 leaves.")
+}
+
 test "the page warns of a dam that bursts because the one beside it holds" {
   tab = open_game()
   player.open_level(tab, 10)

@@ -45,7 +45,7 @@ pub const all: List<Level> = [
   },
   Level {
     name: "The First Dam",
-    tip: "Leaves lodge in narrow, mossy gaps. Three make a dam that nothing can burst.",
+    tip: "Leaves dam narrow, mossy gaps. Three never burst. “1 ≤ 2” is a flow of 1 on 2 leaves.",
     par: 1,
     rain: [6, 8],
     picture: `
