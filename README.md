@@ -94,8 +94,10 @@ and forecasting are also proved to end, and never to panic, on a scene that fits
 - A hint's plan brings the boat home, and no way home drops the twig fewer times.
 - If the search says that there's no way home, there is none.
 - A hint is right for the position on the board at the moment when it's offered.
+- However many frames it lasts, a search that isn't stopped ends with a hint or with word that
+  there's no way home, unless the player has moved on.
 
-The two about what the page records and offers rest on Stet's experimental model of a page.
+The three about what the page records and offers rest on Stet's experimental model of a page.
 
 ## What's checked as it runs
 
@@ -111,8 +113,8 @@ keep it true.
 - Reading the levels, which are drawn again and compared with their pictures. A picture with any one
   slip is refused, or read as it's drawn. Both searches agree with each par.
 - The page: that a won boat does sail on, that its result reaches the browser's storage with the
-  right moves and under the right level, that a hint goes when the position changes, and Undo. A
-  search that lasts more than a frame has only been tried by hand.
+  right moves and under the right level, that a hint goes when the position changes, and Undo. On
+  a pretend slow device, a hint arrives after several frames, and only moving on stops its search.
 - What the page shows. Tests play all twelve levels by mouse and the first by touch and by keys, and
   read back the words, scores and saved results. On the canvas they check pixels for the boat, its
   course, the water, the strongest branch and the hint. The figures there are checked before they're

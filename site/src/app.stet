@@ -10,6 +10,8 @@ import ./picker { Picker }
 import ./session
 import ./sound
 
+with hint.Pace = hint.SmoothPace {}
+
 var shows_picker = false
 var shows_help = false
 
@@ -23,7 +25,7 @@ fn status() -> Text {
     return narration.advice(verdict, voyage.moves, session.level.par)
   }
 
-  if hint.think.running { "Watching the water…" } else { narration.outlook(gutter, voyage.scene) }
+  if hint.ask.running { "Watching the water…" } else { narration.outlook(gutter, voyage.scene) }
 }
 
 view Page() {
@@ -75,7 +77,7 @@ view Controls() {
     <p class="outlook" role="status"><span>{status()}</span></p>
     <p class="outlook-room">"{narration.longest}{board.Device.finger.prompt}"</p>
     <div class="actions">
-      <button disabled={not session.can_play} on.click={hint.think()}>
+      <button disabled={not session.can_play} on.click={hint.ask()}>
         <Icon name={icons.lightbulb}/>"Hint"
       </button>
       <button disabled={not session.can_undo} on.click={session.restart()}>

@@ -3,8 +3,17 @@ import ./rules/gutter { GapId }
 import ./rules/search { Search, Verdict }
 import ./session
 
-// How long the search may run between two frames.
-const time_slice = 10ms
+// How long the search may run between two frames. A page's clock stands still in a test, so this is
+// how a test plays a slow device.
+pub port Pace {
+  time_slice() -> Duration
+}
+
+pub data SmoothPace {}
+
+pub SmoothPace is Pace {
+  fn time_slice(self) -> Duration { 10ms }
+}
 
 pub var verdict: Verdict? = none
 
@@ -14,12 +23,20 @@ pub live gap: GapId? = if @verdict is some(:found(plan)) and plan.first() is som
   none
 }
 
-pub action think() {
+pub action ask() {
   skip if running
 
   if not session.can_play { return }
   session.aim_at(none)
-  if @verdict is not none { return }
+  if @verdict is none { await think() }
+}
+
+fn think() {
+  // However long it takes, it ends with a verdict unless the player has moved on.
+  claim if succeeds and session.level_index == old session.level_index {
+    @verdict is not none or session.voyage.scene != old session.voyage.scene
+  }
+
   (gutter, scene) = (session.chart.gutter, session.voyage.scene)
   var search = Search(gutter, scene)
   var slice_start = Clock.monotonic()
@@ -27,7 +44,7 @@ pub action think() {
   // The player may move on during a wait.
   while session.chart.gutter == gutter and session.voyage.scene == scene {
     if search.advance() is some(found) { return offer(found) }
-    if Clock.monotonic() - slice_start > time_slice {
+    if Clock.monotonic() - slice_start > Pace.time_slice() {
       _ = await Window.next_frame()
       slice_start = Clock.monotonic()
     }
@@ -44,6 +61,6 @@ fn offer(found: Verdict) {
 task forget {
   restart on session.level_index, session.voyage
 
-  think.stop()
+  ask.stop()
   @verdict = none
 }

@@ -50,3 +50,52 @@ test "a hint owns up when par, or home, is out of reach" {
   tab.click("Hint")
   expect outlook(tab) == "There's no way home from here. Undo, or restart."
 }
+
+// A device on which the search's next few steps each overrun their frame. A click takes some
+// frames.
+type SlowPace { slow_steps: Int = 12 }
+
+SlowPace is Pace {
+  fn time_slice(edit self) -> Duration {
+    @slow_steps -= 1
+    if @slow_steps >= 0 { -1ms } else { 10ms }
+  }
+}
+
+const watching = "Watching the water…"
+
+fn slow_hint(tab: BrowserTab) -> Text {
+  tab.click("Hint")
+  expect outlook(tab) == watching
+  expect test_tabs.becomes_true(60s, () => outlook(tab) != watching)
+  outlook(tab)
+}
+
+test "a hint that takes several frames still arrives" with Pace = SlowPace {} {
+  set_time_limit(120s)
+  tab = open_game()
+  open_level(tab, 12)
+  expect slow_hint(tab).ends_with(" You can finish in 4 moves.")
+}
+
+test "no hint appears if the player drifts during the search" with Pace = SlowPace {} {
+  set_time_limit(120s)
+  tab = open_game()
+  open_level(tab, 12)
+  tab.click("Hint")
+  expect outlook(tab) == watching
+  tab.click("Drift")
+  always(() => outlook(tab).starts_with("Left alone"), () => wait(4s))
+}
+
+test "if every step takes a frame, a hint is for where the player has got to"
+    with Pace = SlowPace { slow_steps: Int.max_value() } {
+  set_time_limit(120s)
+  tab = open_game()
+  open_level(tab, 2)
+  tab.click("Hint")
+  expect outlook(tab) == watching
+  click_at(tab, player.gap(2, 1, :left))
+  expect slow_hint(tab)
+    .ends_with("You can finish in 2 more moves, 3 in all, or go back to make par.")
+}

@@ -29,6 +29,6 @@ pub fn press(event: KeyEvent) {
     :drift => session.play(:drift)
     :undo => session.take_back()
     :restart => session.restart()
-    :hint => hint.think()
+    :hint => hint.ask()
   }
 }
