@@ -1,5 +1,6 @@
 import test_tabs { BrowserTab, TestColor, css, wait }
 import ./narration
+import ./picture/passage
 import ./player { gap, moves, open_game, outlook, pixel, wait_for_ending }
 import ./rules/levels { Level }
 
@@ -232,5 +233,48 @@ test "each level's wordiest preview fits any screen, and doesn't move the gutter
 
     footer = tab.bounding_box(css("footer"))
     expect footer.y + footer.height <= F64(height) and not tab.overflows_horizontally(css("html"))
+  }
+}
+
+// The colors within a few pixels of a point of the street.
+fn colors_near(tab: BrowserTab, point: Point) -> List<TestColor> {
+  at = pixel(tab, point)
+  List.filled_by(9, i => {
+    tab.color_at(css("canvas"), at.x + 3.0 * F64(i % 3 - 1), at.y + 3.0 * F64(i / 3 - 1))
+  })
+}
+
+const holding_color = TestColor { r: 247, g: 192, b: 101, a: 255 }
+const spilling_color = TestColor { r: 21, g: 96, b: 138, a: 255 }
+
+fn lamplight_at(width: Int, height: Int) -> BrowserTab {
+  tab = open_game()
+  tab.set_reduced_motion(true)
+  tab.resize(width, height, pixel_ratio: 2.0)
+  player.open_level(tab, 12)
+  tab
+}
+
+test "on a phone, the leaves of all three dams show" {
+  set_time_limit(120s)
+  tab = lamplight_at(390, 700)
+  for _ in 0..2 { tap(tab, gap(1, 1, :left)) }
+  wait(2s)
+  expect moves(tab) == "1"
+  for dam in [gap(6, 2, :left), gap(6, 4, :left), gap(8, 4, :left)] {
+    colors = colors_near(tab, dam)
+    expect not colors.has(holding_color) and colors.count(it => it.r > it.b + 100) >= 3
+  }
+}
+
+test "on a wide screen, a spill's figure keeps off the twig on the curb" {
+  set_time_limit(120s)
+  tab = lamplight_at(1280, 800)
+  player.point_at(tab, gap(1, 1, :left))
+  wait(1s)
+  expect colors_near(tab, layout.spill_point(1) + Point(-30.0, 0.0)).has(spilling_color)
+  twig = passage.twig_pose(levels.all[11].chart().gutter, none)
+  for along in [-30.0, 0.0, 30.0] {
+    expect not colors_near(tab, twig.at + Point.polar(twig.angle, along)).has(spilling_color)
   }
 }
