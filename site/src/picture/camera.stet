@@ -34,6 +34,11 @@ pub fn Camera.to_street(self, pixel: Point) -> Point {
   @center + @street_direction(pixel - @size / 2.0) / @scale
 }
 
+pub fn Camera.to_canvas(self, point: Point) -> Point {
+  offset = (point - @center) * @scale
+  @size / 2.0 + (if @is_turned { -offset.across() } else { offset })
+}
+
 // The least and the greatest corner of the part of the street that shows.
 pub fn Camera.visible(self) -> (Point, Point) {
   half = (if @is_turned { Point(@size.y, @size.x) } else { @size }) / (2.0 * @scale)

@@ -1,10 +1,11 @@
 // Draws what helps the player to plan: the figures, and where everything is heading.
 import browser
 import ../rules/drift { Scene }
-import ../rules/gutter { Gutter, Kind }
+import ../rules/gutter { GapId, Gutter, Kind }
 import ./brush { Brush }
 import ./figures
-import ./gauges { Gauge, Tone }
+import ./gauges { Tone }
+import ./labels { Label }
 import ./layout
 import ./passage { leaf_pose }
 import ./point { Point }
@@ -24,8 +25,8 @@ table route_color(end: Kind) -> Str {
   :home  => "#ffd84a"
 }
 
-pub fn draw_gauges(brush: Brush, gutter: Gutter, scene: Scene) {
-  for gauge in gauges.read_all(gutter, scene) { draw_gauge(brush, gauge) }
+pub fn draw_gauges(brush: Brush, gutter: Gutter, scene: Scene, laid: GapId?) {
+  for label in labels.place(brush.camera, gutter, scene, laid) { draw_label(brush, label) }
 }
 
 pub fn draw_hint(brush: Brush, at: Point) {
@@ -34,13 +35,14 @@ pub fn draw_hint(brush: Brush, at: Point) {
   brush.ring(at, 32.0, 5.0, "#ffd84a")
 }
 
-fn draw_gauge(brush: Brush, gauge: Gauge) {
+fn draw_label(brush: Brush, label: Label) {
+  (gauge, pill) = (label.gauge, label.pill)
   (background, ink) = colors(gauge.tone)
-  brush.upright(gauge.at, () => {
-    // Figures stay large enough to read when the street is drawn small.
-    size = max(0.9, 0.68 / brush.camera.scale)
-    brush.pen.scale(size, size)
-    reach = 3.9 * F64(gauge.text.char_count() - 1) + 0.1
+  brush.upright(brush.camera.to_street(pill.at), () => {
+    // It's drawn with a radius of 11, and scaled to fit its pill.
+    size = pill.radius / 11.0
+    brush.pen.scale(size / brush.camera.scale, size / brush.camera.scale)
+    reach = pill.reach / size
     brush.line([Point(-reach, 0.0), Point(reach, 0.0)], 22.0, background)
     brush.pen.font = "700 16px system-ui, sans-serif"
     brush.pen.text_align = :center

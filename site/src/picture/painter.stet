@@ -80,7 +80,10 @@ pub fn Painter.paint(edit self, frame: Frame, elapsed: F64) {
 
   draw_leaves(@brush, gutter, frame.passage)
   draw_twig(@brush, gutter, frame)
-  if not scene.is_over(gutter) { markings.draw_gauges(@brush, gutter, scene) }
+  if not scene.is_over(gutter) {
+    markings.draw_gauges(@brush, gutter, scene, frame.passage.after.twig)
+  }
+
   weather.draw_splashes(@brush, gutter, splits, frame.passage)
   draw_boat_and_child(@brush, gutter, frame.passage)
   if not frame.is_calm { weather.draw_rain(@brush) }

@@ -1,7 +1,7 @@
 // Lays cobbles round a gutter's gaps. Each fills a diamond between four corners, and stands back
 // from any side that has a gap along it.
 import ../rules/fork { Side }
-import ../rules/gutter { Gutter, Width }
+import ../rules/gutter { GapId, Gutter, Width }
 import ./layout { corner }
 import ./point { Point, scatter }
 
@@ -35,6 +35,16 @@ pub fn lay(gutter: Gutter, least: Point, most: Point) -> List<Cobble> {
   }
 
   cobbles
+}
+
+// The tufts of moss on the two banks of a narrow gap.
+pub fn moss(gutter: Gutter, id: GapId) -> List<Point> {
+  across = layout.gap_direction(gutter, id).across()
+  seed = 2 * id.from + Int(id.side)
+  List.filled_by(64, i => {
+    bank = (if i % 2 == 0 { 1.0 } else { -1.0 }) * (11.5 + 6.0 * scatter(seed, i))
+    layout.along_gap(gutter, id, 0.28 + 0.44 * scatter(i, seed)) + across * bank
+  })
 }
 
 // A diamond's corners, clockwise from its upstream end.

@@ -84,11 +84,7 @@ fn draw_wet_grain(brush: Brush, cobble: Cobble, middle: Point, down: Point) {
 }
 
 fn draw_moss(brush: Brush, gutter: Gutter, id: GapId) {
-  across = layout.gap_direction(gutter, id).across()
-  seed = 2 * id.from + Int(id.side)
-  for i in 0..64 {
-    bank = (if i % 2 == 0 { 1.0 } else { -1.0 }) * (11.5 + 6.0 * scatter(seed, i))
-    at = layout.along_gap(gutter, id, 0.28 + 0.44 * scatter(i, seed)) + across * bank
+  for i, at in paving.moss(gutter, id) {
     brush.disc(at, 5.0 - F64(i) / 20.0, "hsl({112 - i / 2} 40% {24 + i / 3}%)")
   }
 }

@@ -1,0 +1,128 @@
+import ../rules/chart { Chart }
+import ../rules/levels
+import ./passage { Pose }
+import ./paving
+
+// The canvas at 390 by 700, under a tip of one line and of two, and at 1280 by 800.
+const promised_canvases = [Point(390.0, 507.0), Point(390.0, 487.0), Point(1280.0, 664.0)]
+
+// One scene for each set of dams that a player can bring about. Nothing else bears on the figures.
+fn every_set_of_dams(gutter: Gutter, start: Scene) -> List<Scene> {
+  gaps = gutter.gap_ids()
+  var pending: List<Scene> = [start], seen = Set.of([start]), by_dams = Map<List<Size>, Scene>()
+  while pending.pop() is some(scene) {
+    _ = by_dams.get_or_insert(gaps.map(id => scene.dam_size(id)), scene)
+    for twig in twig_places(gutter) {
+      next = Scene { ..Scene { ..scene, twig }.drifted(gutter), twig: none }
+      if not next.is_over(gutter) and seen.add(next) { pending.push(next) }
+    }
+  }
+
+  by_dams.values()
+}
+
+fn twig_places(gutter: Gutter) -> List<GapId?> {
+  var places: List<GapId?> = [none]
+  for id in gutter.gap_ids() { places.push(id) }
+  places
+}
+
+// Points round the edges of what figures.stet draws.
+const leaf_edge = [
+  (-20.0, 1.0), (-12.0, -8.0), (-3.0, -11.0), (9.0, -8.0), (20.0, 0.0), (9.0, 8.0), (-3.0, 11.0),
+  (-12.0, 8.0),
+]
+
+const twig_edge = [
+  (-44.0, 2.0), (-38.0, -4.0), (-26.0, -6.0), (-14.0, -8.0), (0.0, -6.0), (12.0, -4.0),
+  (25.0, -7.0), (38.0, -9.0), (44.0, -3.0), (35.0, 13.0), (31.0, 17.0), (21.0, 14.0), (12.0, 8.0),
+  (0.0, 6.0), (-14.0, 4.0), (-26.0, 6.0), (-38.0, 8.0),
+]
+
+fn on_canvas(camera: Camera, pose: Pose, edge: [(F64, F64)]) -> List<Point> {
+  along = Point.polar(pose.angle, 1.0)
+  edge.map(((x, y)) => camera.to_canvas(pose.at + along * x + along.across() * y))
+}
+
+fn distance(pill: Pill, point: Point) -> F64 {
+  nearest = Point(point.x.clamp(pill.at.x - pill.reach, pill.at.x + pill.reach), pill.at.y)
+  (point - nearest).length()
+}
+
+fn covers(pill: Pill, point: Point) -> Bool { distance(pill, point) < pill.radius }
+
+fn touch(one: Pill, other: Pill) -> Bool {
+  distance(Pill { ..one, reach: one.reach + other.reach }, other.at) < one.radius + other.radius
+}
+
+// Says what each figure covers that it mustn't.
+fn clashes(camera: Camera, gutter: Gutter, scene: Scene, laid: GapId?) -> List<Text> {
+  var twigs = List<Point>(), leaves = List<Point>(), found = List<Text>()
+  for twig in [laid, scene.twig] {
+    twigs += on_canvas(camera, passage.twig_pose(gutter, twig), twig_edge)
+  }
+
+  for number, leaf in scene.leaves {
+    if leaf is :lodged(_) {
+      leaves += on_canvas(camera, passage.leaf_pose(gutter, scene, number), leaf_edge)
+    }
+  }
+
+  labels = place(camera, gutter, scene, laid)
+  for i, label in labels {
+    (text, pill) = (label.gauge.text, label.pill)
+    if twigs.any(point => covers(pill, point)) { found.push("{text} covers the twig") }
+    if leaves.any(point => covers(pill, point)) { found.push("{text} covers a dam") }
+    for other in labels[..i] {
+      if touch(pill, other.pill) { found.push("{text} covers {other.gauge.text}") }
+    }
+  }
+
+  found
+}
+
+test "wherever the twig lies or is tried, no figure covers it, a dam or another figure" {
+  set_time_limit(240s)
+  Chart { gutter, start } = levels.all[each(0..levels.all.size)].chart()
+  camera = Camera(gutter, promised_canvases[each(0..promised_canvases.size)])
+  for scene in every_set_of_dams(gutter, start) {
+    for twig in twig_places(gutter) {
+      for laid in twig_places(gutter) {
+        if twig is none and laid is not none { continue }
+        expect clashes(camera, gutter, Scene { ..scene, twig }, laid) == []
+      }
+    }
+  }
+}
+
+test "most of each narrow gap's moss shows, whatever the figures" {
+  set_time_limit(120s)
+  Chart { gutter, start } = levels.all[each(0..levels.all.size)].chart()
+  camera = Camera(gutter, promised_canvases[each(0..promised_canvases.size)])
+  narrows = gutter.gap_ids().filter(id => gutter.gap(id).width == :narrow)
+  mosses = narrows.map(id => paving.moss(gutter, id).map(tuft => camera.to_canvas(tuft)))
+  for scene in every_set_of_dams(gutter, start) {
+    for twig in twig_places(gutter) {
+      labels = place(camera, gutter, Scene { ..scene, twig }, twig)
+      for tufts in mosses {
+        hidden = tufts.count(tuft => labels.any(label => covers(label.pill, tuft)))
+        expect 3 * hidden <= tufts.size
+      }
+    }
+  }
+}
+
+test "on any screen, every figure is in view and 15 pixels tall" {
+  Chart { gutter, start } = levels.all[each(0..levels.all.size)].chart()
+  small_canvases = [Point(320.0, 284.0), Point(360.0, 410.0), Point(568.0, 192.0)]
+  for size in promised_canvases[..] + small_canvases {
+    for twig in twig_places(gutter) {
+      for label in place(Camera(gutter, size), gutter, Scene { ..start, twig }, none) {
+        Pill { at, reach, radius } = label.pill
+        expect radius > 7.47
+        expect reach + radius <= at.x <= size.x - reach - radius
+        expect radius <= at.y <= size.y - radius
+      }
+    }
+  }
+}
