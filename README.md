@@ -10,6 +10,7 @@ It's written in Stet, whose pages are experimental. It has only been tried in Ch
     stet run --watch                  # serves the page, and prints its address
     stet prove --thorough
     stet test --thorough --scripts    # the page's tests need Chromium
+    slow/every_preview.sh             # run this after changing the picture or a level
 
 ## Playing
 
@@ -29,6 +30,11 @@ that's under way. A double click on the gutter counts as one click.
 Choosing the gutter that you're in only closes the list, even while the boat sails home by itself.
 Once the boat is home or down a drain, it starts that gutter afresh. A hint arrives however slow the
 device, unless you've moved on. After your first move, it gives both the moves to come and the total.
+
+In a window of 390 by 700 or 1280 by 800, no figure covers another, a dam's leaves or the resting
+twig. On any screen the whole gutter is in view, and figures stay about 15 pixels tall or more. To
+make room for them, a long gutter's lanes spread across a small screen. Where there's still too
+little, each figure takes the spot where it hides the least.
 
 ## The rules
 
@@ -119,6 +125,10 @@ keep it true.
   read back the words, scores and saved results. On the canvas they check pixels for the boat, its
   course, the water, the strongest branch and the hint. The figures there are checked before they're
   drawn, for every kind of fork, and the rest by eye.
+- Where the figures go, at those two sizes. With every set of dams that play can bring about, and the
+  twig in every gap, they cover nothing that they mustn't, at least two thirds of each gap's moss
+  shows, and a dam's figure is nearest its own dam. The gate samples the previews that lift the twig
+  out of a gap, and slow/every_preview.sh tries them all.
 - That the pointer and the picture agree on a canvas of any shape, and that a preview's words fit on
   seven sizes of screen.
 - Which sounds a turn makes. Nobody has listened to them.

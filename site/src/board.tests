@@ -2,6 +2,7 @@ import test_tabs { BrowserTab, TestColor, css, wait }
 import ./narration
 import ./picture/passage
 import ./player { gap, moves, open_game, outlook, pixel, wait_for_ending }
+import ./rules/drift { Scene }
 import ./rules/levels { Level }
 
 with test_tabs
@@ -276,5 +277,45 @@ test "on a wide screen, a spill's figure keeps off the twig on the curb" {
   twig = passage.twig_pose(levels.all[11].chart().gutter, none)
   for along in [-30.0, 0.0, 30.0] {
     expect not colors_near(tab, twig.at + Point.polar(twig.angle, along)).has(spilling_color)
+  }
+}
+
+test "on a phone, moss shows beside just the narrow gaps, and a tap aims at the gap that's touched" {
+  set_time_limit(240s)
+  tab = lamplight_at(390, 700)
+  for _ in 0..2 { tap(tab, gap(1, 1, :left)) }
+  wait(2s)
+  chart = levels.all[11].chart()
+  gutter = chart.gutter
+  scene = Scene { ..chart.start, twig: layout.gap_near(gutter, gap(1, 1, :left)) }.drifted(gutter)
+  for id in gutter.gap_ids() {
+    across = layout.gap_direction(gutter, id).across()
+    banks = [(0.35, -15.0), (0.35, 15.0), (0.5, -17.0), (0.5, 17.0), (0.65, -15.0), (0.65, 15.0)]
+    green = banks.count(((along, aside)) => {
+      color = player.color_at(tab, layout.along_gap(gutter, id, along) + across * aside)
+      color.g > color.r + 10 and color.g > color.b + 35
+    })
+
+    expect (green >= 2) == (gutter.gap(id).width == :narrow)
+  }
+
+  tab.set_frame_rate(1)
+  for id in gutter.gap_ids() {
+    tap(tab, layout.along_gap(gutter, id, 0.5))
+    expect outlook(tab) == narration.preview(gutter, scene, id) + Device.finger.prompt
+  }
+}
+
+// picture/labels.tests places the figures on canvases of these sizes.
+test "a phone and a laptop leave the gutter the room that its figures were tested in" {
+  set_time_limit(120s)
+  (width, height, room) = each((390, 700, 486.0), (1280, 800, 664.0))
+  tab = open_game()
+  tab.set_frame_rate(1)
+  tab.resize(width, height)
+  for number in 1..=levels.all.size {
+    player.open_level(tab, number)
+    box = tab.bounding_box(css("canvas"))
+    expect box.width == F64(width) and box.height >= room
   }
 }

@@ -38,7 +38,8 @@ fn camera_of(tab: BrowserTab) -> Camera {
 pub fn pixel(tab: BrowserTab, point: Point) -> Point { pixel_for(camera_of(tab), point) }
 
 pub fn pixel_for(camera: Camera, point: Point) -> Point {
-  offset = (point - camera.center) * camera.scale
+  offset =
+    Point(point.x - camera.center.x, (point.y - camera.center.y) * camera.stretch) * camera.scale
   camera.size / 2.0
     + (if camera.size.y > camera.size.x { Point(offset.y, -offset.x) } else { offset })
 }
@@ -61,8 +62,8 @@ pub fn color_at(tab: BrowserTab, point: Point) -> TestColor {
 
 // Looks for the boat's white sail, which stays upright whichever way the water runs.
 pub fn shows_boat(tab: BrowserTab, column: Int, lane: Int) -> Bool {
-  above = camera_of(tab).street_direction(Point(-4.0, -17.0))
-  sail = color_at(tab, layout.corner(column, lane) + above)
+  at = pixel(tab, layout.corner(column, lane)) + Point(-4.0, -17.0) * camera_of(tab).scale
+  sail = tab.color_at(css("canvas"), at.x, at.y)
   sail.r > 230 and sail.g > 230 and sail.b > 230
 }
 

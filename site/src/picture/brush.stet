@@ -14,6 +14,7 @@ pub fn Brush.look_at_street(self, pixel_ratio: F64) {
   @pen.translate(@camera.size.x / 2.0, @camera.size.y / 2.0)
   @pen.scale(@camera.scale, @camera.scale)
   if @camera.is_turned { @pen.rotate(-tau / 4.0) }
+  @pen.scale(1, @camera.stretch)
   @pen.translate(-@camera.center.x, -@camera.center.y)
 }
 
@@ -25,9 +26,18 @@ pub fn Brush.turned(self, at: Point, angle: F64, draw: fn()) {
   @pen.restore()
 }
 
+// Draws something that lies in the street, and isn't stretched with it.
+pub fn Brush.lying(self, at: Point, angle: F64, draw: fn()) {
+  @turned(at, 0.0, () => {
+    @pen.scale(1, 1.0 / @camera.stretch)
+    @pen.rotate(@camera.drawn_angle(angle))
+    draw()
+  })
+}
+
 // Draws something that stays the right way up, whichever way the water runs.
 pub fn Brush.upright(self, at: Point, draw: fn()) {
-  @turned(at, if @camera.is_turned { tau / 4.0 } else { 0.0 }, draw)
+  @lying(at, if @camera.is_turned { tau / 4.0 } else { 0.0 }, draw)
 }
 
 pub fn Brush.faded(self, opacity: F64, draw: fn()) {

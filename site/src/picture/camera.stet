@@ -6,8 +6,12 @@ import ./point { Point }
 
 const greatest_scale = 1.6
 
+// Figures shrink with the street only down to this scale, so that they can still be read.
+pub const legible_scale = 0.68 / 0.9
+
 // `size` is the canvas's, in CSS pixels. `center` is the point of the street that's in its middle.
-pub data Camera { size: Point, center: Point, scale: F64, is_turned: Bool }
+// The ground is drawn `stretch` times too broad, but the things on it keep their shapes.
+pub data Camera { size: Point, center: Point, scale: F64, stretch: F64, is_turned: Bool }
 
 pub fn Camera.new(gutter: Gutter, size: Point) -> Camera {
   columns = gutter.junctions.map(junction => junction.column).max() else 0
@@ -21,8 +25,12 @@ pub fn Camera.new(gutter: Gutter, size: Point) -> Camera {
     Point(F64(columns) * layout.column_width + past_home, F64(lanes) * layout.lane_width + 54.0)
 
   room = if is_turned { Point(size.y, size.x) } else { size }
-  scale = min(room.x / (most.x - least.x), room.y / (most.y - least.y))
-  Camera { size, center: least.toward(most, 0.5), scale: min(scale, greatest_scale), is_turned }
+  fit = Point(room.x / (most.x - least.x), room.y / (most.y - least.y))
+  scale = min(min(fit.x, fit.y), greatest_scale)
+
+  // Where a long gutter is drawn too small for its figures, the lanes spread into the spare room.
+  stretch = max(min(fit.y, legible_scale) / scale, 1.0)
+  Camera { size, center: least.toward(most, 0.5), scale, stretch, is_turned }
 }
 
 // The direction in the street that shows as this one on the canvas.
@@ -31,16 +39,31 @@ pub fn Camera.street_direction(self, direction: Point) -> Point {
 }
 
 pub fn Camera.to_street(self, pixel: Point) -> Point {
-  @center + @street_direction(pixel - @size / 2.0) / @scale
+  offset = @street_direction(pixel - @size / 2.0) / @scale
+  @center + Point(offset.x, offset.y / @stretch)
 }
 
 pub fn Camera.to_canvas(self, point: Point) -> Point {
-  offset = (point - @center) * @scale
+  offset = Point(point.x - @center.x, (point.y - @center.y) * @stretch) * @scale
   @size / 2.0 + (if @is_turned { -offset.across() } else { offset })
+}
+
+// The angle at which a thing is drawn, so that one that lies square across a gap still does once
+// the ground is stretched.
+pub fn Camera.drawn_angle(self, angle: F64) -> F64 {
+  Point(angle.cos() * @stretch, angle.sin()).angle()
+}
+
+// Where one part shows of a thing that lies in the street.
+pub fn Camera.part_to_canvas(self, at: Point, angle: F64, part: Point) -> Point {
+  along = Point.polar(@drawn_angle(angle), 1.0)
+  offset = along * part.x + along.across() * part.y
+  @to_canvas(at + Point(offset.x, offset.y / @stretch))
 }
 
 // The least and the greatest corner of the part of the street that shows.
 pub fn Camera.visible(self) -> (Point, Point) {
   half = (if @is_turned { Point(@size.y, @size.x) } else { @size }) / (2.0 * @scale)
-  (@center - half, @center + half)
+  reach = Point(half.x, half.y / @stretch)
+  (@center - reach, @center + reach)
 }

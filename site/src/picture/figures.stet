@@ -4,7 +4,7 @@ import math { pi }
 import ./brush { Brush }
 import ./point { Point }
 
-const origin = Point(0.0, 0.0)
+pub const origin = Point(0.0, 0.0)
 const leaf_colors: List<Text> = ["#f08a24", "#d9482b", "#f4bb36", "#e2682a"]
 
 pub fn draw_boat(brush: Brush, at: Point, tilt: F64, size: F64) {
@@ -34,7 +34,7 @@ pub fn draw_boat(brush: Brush, at: Point, tilt: F64, size: F64) {
 
 // `number` picks the leaf's color.
 pub fn draw_leaf(brush: Brush, at: Point, angle: F64, number: Size) {
-  brush.turned(at, angle, () => {
+  brush.lying(at, angle, () => {
     brush.pen.begin_path()
     brush.pen.move_to(-14, 0)
     brush.pen.bezier_curve_to(-11, -15, 7, -11, 19, 0)
@@ -52,7 +52,7 @@ pub fn draw_leaf(brush: Brush, at: Point, angle: F64, number: Size) {
 pub fn draw_twig(brush: Brush, at: Point, angle: F64, size: F64 = 1.0) {
   stem = [Point(-38.0, 2.0), Point(-14.0, -2.0), Point(12.0, 2.0), Point(38.0, -3.0)]
   shoot = [Point(12.0, 2.0), Point(23.0, 11.0), Point(31.0, 13.0)]
-  brush.turned(at, angle, () => {
+  brush.lying(at, angle, () => {
     brush.pen.scale(size, size)
     brush.line(stem, 13.0, "#24120a")
     brush.line(shoot, 8.0, "#24120a")

@@ -26,8 +26,8 @@ test "a flow is written in its own gap, and a column's spills are added up" {
   Chart { gutter, start } = chart.parse("B\n :\n  H\n /\no", [5, 9])
   gauges = read_all(gutter, start)
   expect gauges.map(gauge => gauge.text) == ["3", "8", "spills 3"]
-  expect layout.gap_near(gutter, gauges[0].at) == GapId { from: 0, side: :right }
-  expect layout.gap_near(gutter, gauges[1].at) == GapId { from: 1, side: :left }
+  expect layout.gap_near(gutter, gauges[0].spots[0]) == GapId { from: 0, side: :right }
+  expect layout.gap_near(gutter, gauges[1].spots[0]) == GapId { from: 1, side: :left }
 }
 
 // A fork's figures, with a dam of so many leaves in each gap.
@@ -128,6 +128,15 @@ test "a fork's figures add up to its water, and the white one is in the gap that
 
     taken = gutter.gap_ids().filter(id => gutter.gap(id).to == start.drifted(gutter).boat)
     white = gauges.filter(gauge => gauge.tone == :strongest)
-    expect white.filter_map(gauge => layout.gap_near(gutter, gauge.at)) == taken
+    expect white.filter_map(gauge => layout.gap_near(gutter, gauge.spots[0])) == taken
+  }
+}
+
+test "in every level, each spot that a flow may take is in its own gap" {
+  gutter = levels.all[each(0..levels.all.size)].chart().gutter
+  for id in gutter.gap_ids() {
+    for fraction in flow_spots {
+      expect layout.gap_near(gutter, layout.along_gap(gutter, id, fraction)) == id
+    }
   }
 }

@@ -1,8 +1,10 @@
-// Finds each gauge a place on the canvas.
+// Finds each gauge a place on the canvas where it hides nothing that the player has to see.
 import ../rules/drift { Scene }
 import ../rules/gutter { GapId, Gutter }
-import ./camera { Camera }
+import ./camera { Camera, legible_scale }
 import ./gauges { Gauge }
+import ./layout
+import ./passage { Pose, leaf_pose, twig_pose }
 import ./point { Point }
 
 // The shape that's within `radius` of a level line, which runs `reach` each way from `at`. These
@@ -11,15 +13,86 @@ pub data Pill { at: Point, reach: F64 = 0.0, radius: F64 }
 
 pub data Label { gauge: Gauge, pill: Pill }
 
-// `_laid` is where the twig lies, which isn't the scene's twig while the player tries another gap.
-pub fn place(camera: Camera, gutter: Gutter, scene: Scene, _laid: GapId?) -> List<Label> {
-  gauges.read_all(gutter, scene)
-    .map(gauge => Label { gauge, pill: pill_at(camera, gauge, gauge.at) })
+// Discs that cover what figures.stet draws, as each one's x, y and radius.
+const leaf_discs = [(-13.0, 0.0, 10.0), (-3.0, 0.0, 13.0), (11.0, 0.0, 11.0)]
+
+const twig_discs = [
+  (-37.0, 2.0, 11.0), (-24.0, 0.0, 11.0), (-11.0, -1.0, 11.0), (2.0, 0.0, 11.0), (15.0, 2.0, 12.0),
+  (28.0, 7.0, 14.0), (37.0, -3.0, 12.0),
+]
+
+// `laid` is where the twig lies, which isn't the scene's twig while the player tries another gap.
+pub fn place(camera: Camera, gutter: Gutter, scene: Scene, laid: GapId?) -> List<Label> {
+  var taken = footprint(camera, twig_pose(gutter, scene.twig), twig_discs)
+  if laid != scene.twig {
+    taken += footprint(camera, twig_pose(gutter, laid), twig_discs)
+  }
+
+  for number, leaf in scene.leaves {
+    if leaf is :lodged(_) {
+      taken += footprint(camera, leaf_pose(gutter, scene, number), leaf_discs)
+    }
+  }
+
+  // The gauges with the least choice go first. A small screen may have no spot that's clear.
+  var labels = List<Label>()
+  for gauge in gauges.read_all(gutter, scene).sorted_by(it => it.spots.size) {
+    var pills = gauge.spots.map(spot => pill_at(camera, gauge, spot))
+    if gauge.dam is some(id) { sort_for_dam(edit pills, camera, gutter, scene, id) }
+    pill = pills.first_where(it => it.overlap(taken) == 0.0)
+      else pills.min_by(it => it.overlap(taken))
+      else panic("every gauge has a spot")
+    taken.push(pill)
+    labels.push(Label { gauge, pill })
+  }
+
+  labels
 }
 
 fn pill_at(camera: Camera, gauge: Gauge, spot: Point) -> Pill {
-  // Figures stay large enough to read when the street is drawn small.
-  size = max(0.9 * camera.scale, 0.68)
-  reach = 3.9 * F64(gauge.text.char_count() - 1) + 0.1
-  Pill { at: camera.to_canvas(spot), reach: reach * size, radius: 11.0 * size }
+  size = 0.9 * max(camera.scale, legible_scale)
+  (reach, radius) = ((3.9 * F64(gauge.text.char_count() - 1) + 0.1) * size, 11.0 * size)
+
+  // One that would run off the canvas is nudged back on.
+  at = camera.to_canvas(spot)
+  x = max(min(at.x, camera.size.x - reach - radius), reach + radius)
+  y = max(min(at.y, camera.size.y - radius), radius)
+  Pill { at: Point(x, y), reach, radius }
+}
+
+// The best are near the dam, and far from any other dam that they could seem to belong to. Less
+// urgently, they're also far from the moss of the other narrow gaps.
+fn sort_for_dam(edit pills: List<Pill>, camera: Camera, gutter: Gutter, scene: Scene, id: GapId) {
+  dam = camera.to_canvas(layout.along_gap(gutter, id, 0.5))
+  rivals = gutter.gap_ids()
+    .filter(other => other != id and gutter.gap(other).width == :narrow)
+    .map(other => {
+      weight = if scene.dam_size(other) > 0 { 2.0 } else { 1.0 }
+      (camera.to_canvas(layout.along_gap(gutter, other, 0.5)), weight)
+    })
+
+  pills.sort_by(pill => {
+    pull = rivals.map(((at, weight)) => weight / (pill.at - at).length()).max() else 1.0
+    (pill.at - dam).length() * pull
+  })
+}
+
+fn footprint(camera: Camera, pose: Pose, discs: [(F64, F64, F64)]) -> List<Pill> {
+  discs.map(((x, y, radius)) => Pill {
+    at: camera.part_to_canvas(pose.at, pose.angle, Point(x, y)),
+    radius: radius * camera.scale,
+  })
+}
+
+// How far this pill cuts into the others, in all.
+fn Pill.overlap(self, others: [Pill]) -> F64 {
+  var total = 0.0
+  for other in others {
+    (rise, room) = ((@at.y - other.at.y).abs(), @radius + other.radius)
+    if rise >= room { continue }
+    run = max((@at.x - other.at.x).abs() - @reach - other.reach, 0.0)
+    total += max(room - Point(run, rise).length(), 0.0)
+  }
+
+  total
 }

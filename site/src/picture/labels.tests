@@ -40,8 +40,7 @@ const twig_edge = [
 ]
 
 fn on_canvas(camera: Camera, pose: Pose, edge: [(F64, F64)]) -> List<Point> {
-  along = Point.polar(pose.angle, 1.0)
-  edge.map(((x, y)) => camera.to_canvas(pose.at + along * x + along.across() * y))
+  edge.map(((x, y)) => camera.part_to_canvas(pose.at, pose.angle, Point(x, y)))
 }
 
 fn distance(pill: Pill, point: Point) -> F64 {
@@ -55,7 +54,7 @@ fn touch(one: Pill, other: Pill) -> Bool {
   distance(Pill { ..one, reach: one.reach + other.reach }, other.at) < one.radius + other.radius
 }
 
-// Says what each figure covers that it mustn't.
+// Says what's wrong with each figure's place.
 fn clashes(camera: Camera, gutter: Gutter, scene: Scene, laid: GapId?) -> List<Text> {
   var twigs = List<Point>(), leaves = List<Point>(), found = List<Text>()
   for twig in [laid, scene.twig] {
@@ -69,6 +68,7 @@ fn clashes(camera: Camera, gutter: Gutter, scene: Scene, laid: GapId?) -> List<T
   }
 
   labels = place(camera, gutter, scene, laid)
+  dams = labels.filter_map(label => label.gauge.dam)
   for i, label in labels {
     (text, pill) = (label.gauge.text, label.pill)
     if twigs.any(point => covers(pill, point)) { found.push("{text} covers the twig") }
@@ -76,20 +76,33 @@ fn clashes(camera: Camera, gutter: Gutter, scene: Scene, laid: GapId?) -> List<T
     for other in labels[..i] {
       if touch(pill, other.pill) { found.push("{text} covers {other.gauge.text}") }
     }
+
+    if label.gauge.dam is some(own) {
+      nearest =
+        dams.min_by(id => (camera.to_canvas(layout.along_gap(gutter, id, 0.5)) - pill.at).length())
+      if nearest != own { found.push("{text} is nearer another dam") }
+    }
   }
 
   found
 }
 
+// Of the ways to lift the twig from one gap and try it in another, the next test takes one in this
+// many. slow/every_preview.sh takes them all.
+const stride = 30
+
 test "wherever the twig lies or is tried, no figure covers it, a dam or another figure" {
   set_time_limit(240s)
   Chart { gutter, start } = levels.all[each(0..levels.all.size)].chart()
   camera = Camera(gutter, promised_canvases[each(0..promised_canvases.size)])
-  for scene in every_set_of_dams(gutter, start) {
-    for twig in twig_places(gutter) {
-      for laid in twig_places(gutter) {
-        if twig is none and laid is not none { continue }
-        expect clashes(camera, gutter, Scene { ..scene, twig }, laid) == []
+  places = twig_places(gutter)
+  for i, scene in every_set_of_dams(gutter, start) {
+    for j, twig in places {
+      for k, laid in places {
+        is_sampled = twig is not none and (i + j + k) % stride == 0
+        if laid == twig or laid is none or is_sampled {
+          expect clashes(camera, gutter, Scene { ..scene, twig }, laid) == []
+        }
       }
     }
   }
@@ -101,11 +114,13 @@ test "most of each narrow gap's moss shows, whatever the figures" {
   camera = Camera(gutter, promised_canvases[each(0..promised_canvases.size)])
   narrows = gutter.gap_ids().filter(id => gutter.gap(id).width == :narrow)
   mosses = narrows.map(id => paving.moss(gutter, id).map(tuft => camera.to_canvas(tuft)))
+  spans = mosses.map(tufts => tufts.map(tuft => (tuft - tufts[0]).length()).max() else 0.0)
   for scene in every_set_of_dams(gutter, start) {
     for twig in twig_places(gutter) {
       labels = place(camera, gutter, Scene { ..scene, twig }, twig)
-      for tufts in mosses {
-        hidden = tufts.count(tuft => labels.any(label => covers(label.pill, tuft)))
+      for i, tufts in mosses {
+        near = labels.filter(it => distance(it.pill, tufts[0]) < spans[i] + it.pill.radius)
+        hidden = tufts.count(tuft => near.any(label => covers(label.pill, tuft)))
         expect 3 * hidden <= tufts.size
       }
     }

@@ -3,7 +3,7 @@ import browser
 import ../rules/drift { Scene }
 import ../rules/gutter { GapId, Gutter, Kind }
 import ./brush { Brush }
-import ./figures
+import ./figures { origin }
 import ./gauges { Tone }
 import ./labels { Label }
 import ./layout
@@ -31,8 +31,10 @@ pub fn draw_gauges(brush: Brush, gutter: Gutter, scene: Scene, laid: GapId?) {
 
 pub fn draw_hint(brush: Brush, at: Point) {
   pulse = brush.seconds.floor_mod(1.0)
-  brush.faded(1.0 - pulse, () => brush.ring(at, 32.0 + 22.0 * pulse, 3.0, "#ffd84a"))
-  brush.ring(at, 32.0, 5.0, "#ffd84a")
+  brush.upright(at, () => {
+    brush.faded(1.0 - pulse, () => brush.ring(origin, 32.0 + 22.0 * pulse, 3.0, "#ffd84a"))
+    brush.ring(origin, 32.0, 5.0, "#ffd84a")
+  })
 }
 
 fn draw_label(brush: Brush, label: Label) {
@@ -60,7 +62,7 @@ pub fn draw_forecast(brush: Brush, gutter: Gutter, scenes: [Scene]) {
   color = route_color(gutter.junctions[end].kind)
   dashed(brush, [7.0, 11.0], () => {
     brush.line(route, 4.5, color)
-    brush.ring(layout.junction_point(gutter, end), 37.25, 3.5, color)
+    brush.upright(layout.junction_point(gutter, end), () => brush.ring(origin, 37.25, 3.5, color))
   })
 }
 

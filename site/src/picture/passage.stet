@@ -72,9 +72,11 @@ pub fn Passage.twig(self, gutter: Gutter) -> Pose {
   Pose { ..twig_pose(gutter, @after.twig), size: 1.0 + 0.35 * height }
 }
 
-// Until it's first dropped, the twig lies on the curb.
+// Until it's first dropped, the twig lies on the curb, past the last place where water can spill.
 pub fn twig_pose(gutter: Gutter, twig: GapId?) -> Pose {
-  id = twig else return Pose { at: Point(50.0, layout.curb_y - 18.0), angle: -0.1 }
+  id = twig
+    else return Pose { at: Point(layout.puddle(gutter).x, layout.curb_y - 18.0), angle: -0.1 }
+
   Pose {
     at: layout.along_gap(gutter, id, 0.35),
     angle: layout.gap_direction(gutter, id).across().angle(),

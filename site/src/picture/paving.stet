@@ -37,13 +37,14 @@ pub fn lay(gutter: Gutter, least: Point, most: Point) -> List<Cobble> {
   cobbles
 }
 
-// The tufts of moss on the two banks of a narrow gap.
+// The tufts of moss on the two banks of a narrow gap. They reach well past the figure in its
+// middle.
 pub fn moss(gutter: Gutter, id: GapId) -> List<Point> {
   across = layout.gap_direction(gutter, id).across()
   seed = 2 * id.from + Int(id.side)
-  List.filled_by(64, i => {
-    bank = (if i % 2 == 0 { 1.0 } else { -1.0 }) * (11.5 + 6.0 * scatter(seed, i))
-    layout.along_gap(gutter, id, 0.28 + 0.44 * scatter(i, seed)) + across * bank
+  List.filled_by(96, i => {
+    bank = (if i % 2 == 0 { 1.0 } else { -1.0 }) * (11.5 + 9.0 * scatter(seed, i))
+    layout.along_gap(gutter, id, 0.22 + 0.56 * scatter(i, seed)) + across * bank
   })
 }
 

@@ -85,7 +85,7 @@ fn draw_wet_grain(brush: Brush, cobble: Cobble, middle: Point, down: Point) {
 
 fn draw_moss(brush: Brush, gutter: Gutter, id: GapId) {
   for i, at in paving.moss(gutter, id) {
-    brush.disc(at, 5.0 - F64(i) / 20.0, "hsl({112 - i / 2} 40% {24 + i / 3}%)")
+    brush.disc(at, 5.0 - F64(i) / 32.0, "hsl({112 - i / 3} 50% {26 + i / 4}%)")
   }
 }
 

@@ -1,0 +1,13 @@
+#!/bin/sh
+# Checks the figures' places in every preview, where the gate's test takes a sample.
+set -e
+cd "$(dirname "$0")/.."
+copy=$(mktemp -d)
+trap 'rm -rf "$copy"' EXIT
+cp -R package.stet saved site "$copy"
+cd "$copy"
+
+tests=site/src/picture/labels.tests
+sed 's/^const stride = .*/const stride = 1/' "$tests" > whole && mv whole "$tests"
+grep -q '^const stride = 1$' "$tests"
+stet test --optimized "$tests"
