@@ -34,7 +34,7 @@ pub view Help(on.close) {
       <dd>
         "With more flow than leaves, the dam bursts on the next turn, and its leaves float on. "
         "A dam that holds turns water onto the dam beside it, just as the twig does, "
-        "and if either could burst, only the one with fewer leaves does, or the left on a tie."
+        "and if either one's bursting would spare the other, the one with fewer leaves goes, or the left on a tie."
       </dd>
     </dl>
     <details>

@@ -45,7 +45,7 @@ pub const all: List<Level> = [
   },
   Level {
     name: "The First Dam",
-    tip: "Leaves dam narrow, mossy gaps. Three never burst. “1 ≤ 2” is a flow of 1 on 2 leaves.",
+    tip: "Leaves dam narrow, mossy gaps. “1 ≤ 2” is a flow of 1 on 2 leaves. Three never burst.",
     par: 1,
     rain: [6, 8],
     picture: `
