@@ -143,6 +143,12 @@ fn Branch.carry(self, flow: Size, pressure: Size) -> Current {
   Current { flow, pressure, bursts: @leaves > 0 and flow > 0 }
 }
 
+// The rule leaves nothing open, even between two dams: only one split fits it.
+pub proof fn the_rule_settles_every_fork(split: Split, left: Branch, right: Branch) {
+  require is_division(split, left, right)
+  claim split == divide(split.arriving, left, right)
+}
+
 // A dam that holds turns water aside just as the twig does, and one that bursts is as good as gone.
 pub proof fn a_holding_dam_is_like_the_twig(arriving: Size, left: Branch, right: Branch) {
   split = divide(arriving, left, right)
