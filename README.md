@@ -29,7 +29,8 @@ that's under way. A double click on the gutter counts as one click.
 
 Choosing the gutter that you're in only closes the list, even while the boat sails home by itself.
 Once the boat is home or down a drain, it starts that gutter afresh. A hint arrives however slow the
-device, unless you've moved on. After your first move, it gives both the moves to come and the total.
+device, unless you've moved on. Once you've made a move, it gives both the moves to come and the
+total.
 
 In a window of 390 by 700 or 1280 by 800, no figure covers another, a dam's leaves or the resting
 twig. On any screen the whole gutter is in view, and figures stay about 15 pixels tall or more. To
@@ -75,8 +76,8 @@ and forecasting are also proved to end, and never to panic, on a scene that fits
 - The flow against a dam is what its gap would carry if that dam alone were gone, with a holding dam
   beside it closing its gap as the twig would. The dam bursts just when that exceeds its leaves.
   Where either of two could burst, it's the one with fewer leaves, or the left on a tie.
-- A dam that bursts carries more water than it has leaves. Water never spills past a holding dam that
-  the spill alone, up to its gap's room, would burst. A gap with the twig in it has no room.
+- A dam that bursts carries more water than it has leaves. Water never spills past a holding dam
+  that the spill alone, up to its gap's room, would burst. A gap with the twig in it has no room.
 
 **A turn:**
 
@@ -119,16 +120,17 @@ keep it true.
 - Reading the levels, which are drawn again and compared with their pictures. A picture with any one
   slip is refused, or read as it's drawn. Both searches agree with each par.
 - The page: that a won boat does sail on, that its result reaches the browser's storage with the
-  right moves and under the right level, that a hint goes when the position changes, and Undo. On
-  a pretend slow device, a hint arrives after several frames, and only moving on stops its search.
+  right moves and under the right level, that a hint goes when the position changes, Undo, and
+  choosing the gutter that you're in. On a pretend slow device, a hint arrives after several frames,
+  and none does if the player drifts meanwhile. The claim above doesn't say who stops a search.
 - What the page shows. Tests play all twelve levels by mouse and the first by touch and by keys, and
   read back the words, scores and saved results. On the canvas they check pixels for the boat, its
   course, the water, the strongest branch and the hint. The figures there are checked before they're
   drawn, for every kind of fork, and the rest by eye.
-- Where the figures go, at those two sizes. With every set of dams that play can bring about, and the
-  twig in every gap, they cover nothing that they mustn't, at least two thirds of each gap's moss
-  shows, and a dam's figure is nearest its own dam. The gate samples the previews that lift the twig
-  out of a gap, and slow/every_preview.sh tries them all.
+- Where the figures go, at 390 by 700 and 1280 by 800. With every set of dams that play can bring
+  about, and the twig in every gap, they cover nothing that they mustn't, at least two thirds of
+  each gap's moss shows, and a dam's figure is nearest its own dam. The gate samples the previews
+  that lift the twig out of a gap, and slow/every_preview.sh checks them all for what's covered.
 - That the pointer and the picture agree on a canvas of any shape, and that a preview's words fit on
   seven sizes of screen.
 - Which sounds a turn makes. Nobody has listened to them.
@@ -137,8 +139,8 @@ keep it true.
 
 site/src/rules/ has the rules and the levels, with no vars or views. Start at fork.stet, then
 flow.stet and drift.stet. search_proof.stet has the lemmas for the hints' search.
-site/src/picture/ draws the canvas, from painter.stet. The files beside them have the state
-(session.stet) and the views (app.stet).
+site/src/picture/ draws the canvas, from painter.stet, and labels.stet places its figures. The files
+beside them have the state (session.stet) and the views (app.stet).
 
 It uses Stet's look, icons, dialog, shortcuts and undo. The card at the end of a voyage isn't a
 dialog, since that's modal, and would dim the child and shut off Undo.
