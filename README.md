@@ -37,6 +37,30 @@ twig. On any screen the whole gutter is in view, and figures stay about 15 pixel
 make room for them, a long gutter's lanes spread across a small screen. Where there's still too
 little, each figure takes the spot where it hides the least.
 
+## Fresh gutters
+
+Beside the twelve, the page deals gutters in three weathers: Drizzle at par 2, Shower at par 3 and
+Downpour at par 4. Each has numbers 1 to 500, as in "Shower 17". These must always hold:
+
+- Every dealt gutter can be brought home in exactly its par, and never in fewer moves.
+- A name or a link always means the same gutter, on any device and in any later version.
+- A result is saved only under the gutter where it was earned, and nobody loses a star.
+
+Left alone, a dealt gutter's boat meets a drain, and par can't be made without the leaves that start
+afloat. It has one child, at least two drains, no dead end and no junction that's cut off, and it's
+no longer or broader than Home by Lamplight. No two are the same.
+
+In Gutters, a weather's field starts at the gutter that you're in, or else at the lowest number that
+you haven't brought home, or else at 1. It takes digits, with any spaces around them. Each weather
+has its own tally, and "of 36 stars" counts only the twelve. After a win, the card offers the next
+number, or the list after 500. Home by Lamplight's also offers the first Drizzle that isn't home, if
+there is one.
+
+Every gutter has an address, such as `?gutter=shower-17` or `?gutter=home-by-lamplight`, which
+starts it afresh. The address bar follows the gutter, and adds nothing to the history. The bare
+address opens the first of the twelve that's unfinished. So does one that names no gutter, and the
+page then says so. Copy link copies the address, or shows it if the browser refuses.
+
 ## The rules
 
 The brief gives three:
