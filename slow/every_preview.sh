@@ -8,6 +8,6 @@ cp -R package.stet saved site "$copy"
 cd "$copy"
 
 tests=site/src/picture/labels.tests
-sed 's/^const stride = .*/const stride = 1/' "$tests" > whole && mv whole "$tests"
-grep -q '^const stride = 1$' "$tests"
+sed 's/^const gate_stride = .*/const gate_stride = 1/' "$tests" > whole && mv whole "$tests"
+grep -q '^const gate_stride = 1$' "$tests"
 stet test --optimized "$tests"

@@ -6,16 +6,26 @@ import ./paving
 // The canvas at 390 by 700, under a tip of one line and of two, and at 1280 by 800.
 const promised_canvases = [Point(390.0, 507.0), Point(390.0, 487.0), Point(1280.0, 664.0)]
 
-// One scene for each set of dams that a player can bring about. Nothing else bears on the figures.
-fn every_set_of_dams(gutter: Gutter, start: Scene) -> List<Scene> {
-  gaps = gutter.gap_ids()
-  var pending: List<Scene> = [start], seen = Set.of([start]), by_dams = Map<List<Size>, Scene>()
+// Every way that a player can bring the boat and the leaves to lie, before the voyage is over.
+pub fn every_position(gutter: Gutter, start: Scene) -> List<Scene> {
+  var pending: List<Scene> = [start], seen = Set.of([start]), positions = List<Scene>()
   while pending.pop() is some(scene) {
-    _ = by_dams.get_or_insert(gaps.map(id => scene.dam_size(id)), scene)
+    positions.push(scene)
     for twig in twig_places(gutter) {
       next = Scene { ..Scene { ..scene, twig }.drifted(gutter), twig: none }
       if not next.is_over(gutter) and seen.add(next) { pending.push(next) }
     }
+  }
+
+  positions
+}
+
+// One scene for each set of dams that a player can bring about. Nothing else bears on the figures.
+fn every_set_of_dams(gutter: Gutter, start: Scene) -> List<Scene> {
+  gaps = gutter.gap_ids()
+  var by_dams = Map<List<Size>, Scene>()
+  for scene in every_position(gutter, start) {
+    _ = by_dams.get_or_insert(gaps.map(id => scene.dam_size(id)), scene)
   }
 
   by_dams.values()
@@ -87,44 +97,63 @@ fn clashes(camera: Camera, gutter: Gutter, scene: Scene, laid: GapId?) -> List<T
   found
 }
 
-// Of the ways to lift the twig from one gap and try it in another, the next test takes one in this
-// many. slow/every_preview.sh takes them all.
-const stride = 30
-
-test "wherever the twig lies or is tried, no figure covers it, a dam or another figure" {
-  set_time_limit(240s)
-  Chart { gutter, start } = levels.all[each(0..levels.all.size)].chart()
-  camera = Camera(gutter, promised_canvases[each(0..promised_canvases.size)])
+// Of the ways to lift the twig from one gap and try it in another, this takes one in `stride`.
+fn first_clash(chart: Chart, canvas: Point, stride: Int) -> Text? {
+  (gutter, camera) = (chart.gutter, Camera(chart.gutter, canvas))
   places = twig_places(gutter)
-  for i, scene in every_set_of_dams(gutter, start) {
+  for i, scene in every_set_of_dams(gutter, chart.start) {
     for j, twig in places {
       for k, laid in places {
         is_sampled = twig is not none and (i + j + k) % stride == 0
         if laid == twig or laid is none or is_sampled {
-          expect clashes(camera, gutter, Scene { ..scene, twig }, laid) == []
+          if clashes(camera, gutter, Scene { ..scene, twig }, laid) is [clash, ..] { return clash }
         }
       }
     }
   }
+
+  none
 }
 
-test "most of each narrow gap's moss shows, whatever the figures" {
-  set_time_limit(120s)
-  Chart { gutter, start } = levels.all[each(0..levels.all.size)].chart()
-  camera = Camera(gutter, promised_canvases[each(0..promised_canvases.size)])
+// Whether two thirds of each narrow gap's moss always shows.
+fn shows_moss(chart: Chart, canvas: Point) -> Bool {
+  (gutter, camera) = (chart.gutter, Camera(chart.gutter, canvas))
   narrows = gutter.gap_ids().filter(id => gutter.gap(id).width == :narrow)
   mosses = narrows.map(id => paving.moss(gutter, id).map(tuft => camera.to_canvas(tuft)))
   spans = mosses.map(tufts => tufts.map(tuft => (tuft - tufts[0]).length()).max() else 0.0)
-  for scene in every_set_of_dams(gutter, start) {
+  for scene in every_set_of_dams(gutter, chart.start) {
     for twig in twig_places(gutter) {
       labels = place(camera, gutter, Scene { ..scene, twig }, twig)
       for i, tufts in mosses {
         near = labels.filter(it => distance(it.pill, tufts[0]) < spans[i] + it.pill.radius)
         hidden = tufts.count(tuft => near.any(label => covers(label.pill, tuft)))
-        expect 3 * hidden <= tufts.size
+        if 3 * hidden > tufts.size { return false }
       }
     }
   }
+
+  true
+}
+
+pub fn always_keeps_clear(chart: Chart) -> Bool {
+  promised_canvases.all(
+    canvas => shows_moss(chart, canvas) and first_clash(chart, canvas, 1) is none
+  )
+}
+
+// slow/every_preview.sh makes this 1.
+const gate_stride = 30
+
+test "wherever the twig lies or is tried, no figure covers it, a dam or another figure" {
+  set_time_limit(240s)
+  chart = levels.all[each(0..levels.all.size)].chart()
+  expect first_clash(chart, promised_canvases[each(0..promised_canvases.size)], gate_stride) is none
+}
+
+test "most of each narrow gap's moss shows, whatever the figures" {
+  set_time_limit(120s)
+  chart = levels.all[each(0..levels.all.size)].chart()
+  expect shows_moss(chart, promised_canvases[each(0..promised_canvases.size)])
 }
 
 test "on any screen, every figure is in view and 15 pixels tall" {

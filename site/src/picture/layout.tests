@@ -11,16 +11,21 @@ test "pointing anywhere along the middle of a gap picks that gap" {
   }
 }
 
-test "the arrow keys can reach every gap from every other" {
-  gutter = levels.all[each(0..levels.all.size)].chart().gutter
-  for start in gutter.gap_ids() {
+pub fn arrows_reach_every_gap(gutter: Gutter) -> Bool {
+  gaps = gutter.gap_ids()
+  steps = Map.of(gaps, id => (id, directions.map(direction => next_gap(gutter, id, direction))))
+  gaps.all(start => {
     var reached = Set<GapId>(), pending: List<GapId> = [start]
     while pending.pop() is some(id) {
-      if reached.has(id) { continue }
-      reached.add(id)
-      for direction in directions { pending.push(next_gap(gutter, id, direction)) }
+      if reached.add(id) {
+        pending += steps.get(id) else panic("an arrow led to no gap")
+      }
     }
 
-    expect reached.size == gutter.gap_ids().size
-  }
+    reached.size == gaps.size
+  })
+}
+
+test "the arrow keys can reach every gap from every other" {
+  expect arrows_reach_every_gap(levels.all[each(0..levels.all.size)].chart().gutter)
 }
