@@ -160,6 +160,11 @@ footer > p {
   height: 2.2rem;
 }
 
+/* Toasts keep clear of the buttons, above and below. */
+.toasts {
+  --toasts-inset: 7rem 0.75rem auto auto;
+}
+
 dialog {
   background: var(--night);
   color: var(--paper);

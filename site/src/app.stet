@@ -1,5 +1,6 @@
 // A puzzle in which one twig, and the leaves that it steers, bring a paper boat home.
 import icons { Icon }
+import widgets/toasts
 import ./board { Board }
 import ./ending { Ending }
 import ./help { Help }
@@ -38,6 +39,7 @@ view Page() {
     <Controls/>
     if @shows_picker { <Picker on.close={@shows_picker = false}/> }
     if @shows_help { <Help on.close={@shows_help = false}/> }
+    <toasts.ToastList/>
   </main>
 }
 
@@ -45,7 +47,7 @@ view Masthead() {
   <header>
     <hgroup>
       <h1>"Paper Boat, Leaf Dams"</h1>
-      <p class="level-name">"{session.level_index + 1}. {session.level.name}"</p>
+      <p class="level-name">{session.current.heading()}</p>
     </hgroup>
     <p class="tip">{session.level.tip}</p>
     <div class="tools">

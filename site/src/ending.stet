@@ -14,7 +14,7 @@ pub view Ending(on.browse) {
 view Home(on.browse) {
   live moves = session.voyage.moves
   live par = session.level.par
-  live is_last = session.level_index == levels.all.size - 1
+  live next = session.current.next()
 
   <Stars count={voyage.stars(@moves, @par)}/>
   <h2>"Safe home!"</h2>
@@ -22,15 +22,15 @@ view Home(on.browse) {
     "{@moves.with_noun("twig move", "twig moves")}. "
     if @moves <= @par { "It can't be done in fewer." } else { "It can be done in {@par}." }
   </p>
-  if @is_last {
+  if @next is none {
     <p>
       "That was the last gutter. You have {logbook.total_stars} of {3 * levels.all.size} stars."
     </p>
   }
   <div class="row">
     <button on.click={session.restart()}>"Sail again"</button>
-    if not @is_last {
-      <button class="primary" autofocus on.click={session.open_level(session.level_index + 1)}>
+    if @next is some(next) {
+      <button class="primary" autofocus on.click={session.open_level(next)}>
         "Next gutter"
       </button>
     } else {

@@ -33,7 +33,7 @@ pub action ask() {
 
 fn think() {
   // However long it takes, it ends with a verdict unless the player has moved on.
-  claim if succeeds and session.level_index == old session.level_index {
+  claim if succeeds and session.current == old session.current {
     @verdict is not none or session.voyage.scene != old session.voyage.scene
   }
 
@@ -59,7 +59,7 @@ fn offer(found: Verdict) {
 
 // A hint is only good for the position that it was asked in.
 task forget {
-  restart on session.level_index, session.voyage
+  restart on session.current, session.voyage
 
   ask.stop()
   @verdict = none

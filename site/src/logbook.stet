@@ -1,6 +1,7 @@
 // The player's best result in each level, which the browser keeps.
 import json { Json }
 import storage
+import ./rules/level_id { LevelId }
 import ./rules/levels { Level }
 import ./rules/voyage { Voyage }
 
@@ -32,7 +33,9 @@ pub fn stars(level: Level) -> Int {
   fewest_moves(level).map(moves => voyage.stars(moves, level.par)) else 0
 }
 
-pub fn first_unfinished() -> Int { levels.all.find_where(level => stars(level) == 0) else 0 }
+pub fn first_unfinished() -> LevelId {
+  :drawn(levels.all.find_where(level => stars(level) == 0) else 0)
+}
 
 // This is called before the boat arrives, so each caller has to prove that it will.
 pub fn record(level: Level, won: Voyage) {

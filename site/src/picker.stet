@@ -4,6 +4,7 @@ import ./ending { Stars }
 import ./logbook
 import ./picture/layout
 import ./rules/gutter { Gutter }
+import ./rules/level_id { LevelId }
 import ./rules/levels
 import ./session
 
@@ -16,18 +17,19 @@ pub view Picker(on.close) {
     </header>
     <ol>
       for index, level in levels.all key index {
+        id = LevelId.drawn(index)
         <li>
           <button
             class="plain"
-            aria-current={if index == session.level_index { "true" } else { "false" }}
-            autofocus={index == session.level_index}
+            aria-current={if id == session.current { "true" } else { "false" }}
+            autofocus={id == session.current}
             on.click={
-              session.choose_level(index)
+              session.choose_level(id)
               on.close()
             }
           >
             <Thumbnail gutter={level.chart().gutter}/>
-            <strong>"{index + 1}. {level.name}"</strong>
+            <strong>{id.heading()}</strong>
             <small>
               <Stars count={logbook.stars(level)}/>
               if logbook.fewest_moves(level) is some(best) {

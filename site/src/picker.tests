@@ -30,10 +30,10 @@ test "a better result replaces the best, and a worse one doesn't" {
   expect results(tab) == ["3 of 36 stars", "Par 1, best 1", "Par 2"]
 }
 
-test "after a reload, play goes on from the first gutter that's unfinished" {
+test "at the bare address, play goes on from the first gutter that's unfinished" {
   tab = open_game()
   win_first_level(tab, false)
-  tab.reload()
+  tab.visit("/")
   expect level_name(tab) == "2. One Twig, Two Turns"
 }
 

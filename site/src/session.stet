@@ -1,15 +1,16 @@
 // The level that's being played, and all that the player can do to it.
 import extra/undo
+import ./link
 import ./logbook
 import ./picture/passage { Passage }
 import ./rules/gutter { GapId }
-import ./rules/levels
+import ./rules/level_id { LevelId }
 import ./rules/voyage { Turn, Voyage }
 import ./sound
 import ./tunes
 
-pub var level_index = logbook.first_unfinished()
-pub live level = levels.all[@level_index]
+pub var current: LevelId = link.named_level() else logbook.first_unfinished()
+pub live level = @current.level()
 pub live chart = @level.chart()
 
 pub var voyage = Voyage { scene: @chart.start }
@@ -27,19 +28,19 @@ pub live can_play = not @is_won and not @voyage.scene.is_over(@chart.gutter)
 pub live can_undo = @history.can_undo()
 pub live has_ended = @passage.is_finished() and @voyage.scene.is_over(@chart.gutter)
 
-pub fn open_level(index: Int) {
-  @level_index = index
+pub fn open_level(id: LevelId) {
+  @current = id
   @voyage = Voyage { scene: @chart.start }
   @history.clear()
   settle()
 }
 
 // Choosing the level that's being played doesn't throw away a voyage that's under way.
-pub fn choose_level(index: Int) {
-  if index != @level_index or @voyage.scene.is_over(@chart.gutter) { open_level(index) }
+pub fn choose_level(id: LevelId) {
+  if id != @current or @voyage.scene.is_over(@chart.gutter) { open_level(id) }
 }
 
-pub fn restart() { open_level(@level_index) }
+pub fn restart() { open_level(@current) }
 
 pub fn take_back() {
   if @history.undo(edit @voyage) { settle() }

@@ -1,0 +1,49 @@
+import test_tabs { css, open_tab, wait }
+import ./player { click_at, gap, level_name, moves, open_game, open_level }
+
+with test_tabs
+
+const no_such_gutter = "There's no such gutter."
+
+test "the address follows the gutter, and opens it afresh in another browser" {
+  tab = open_game()
+  expect tab.address() == "/?gutter=after-the-storm"
+  open_level(tab, 11)
+  tab.click("Drift")
+  expect tab.address() == "/?gutter=cloudburst"
+
+  friend = open_tab(tab.address(), browser: "friend")
+  expect level_name(friend) == "11. Cloudburst" and friend.is_disabled("Undo")
+  expect not friend.is_visible(no_such_gutter)
+}
+
+test "a reload starts the same gutter afresh, though it's been won" {
+  tab = open_game()
+  click_at(tab, gap(1, 1, :left))
+  tab.reload()
+  expect level_name(tab) == "1. After the Storm" and moves(tab) == "0"
+}
+
+test "changing gutters adds nothing to the history" {
+  tab = open_tab("/?gutter=cloudburst")
+  tab.visit("/")
+  open_level(tab, 5)
+  open_level(tab, 7)
+  tab.back()
+  expect tab.address() == "/?gutter=cloudburst" and level_name(tab) == "11. Cloudburst"
+}
+
+test "an address that names no gutter opens as the bare one does, and says so" {
+  tab = open_tab("/")
+  tab.store(:local, "logbook", `{"fewest_moves": {"After the Storm": 1}}`)
+  tab.visit("/?gutter={each("shower-501", "shower-0", "hail-1", "cloud", "")}")
+  expect level_name(tab) == "2. One Twig, Two Turns" and tab.is_visible(no_such_gutter)
+  expect tab.address() == "/?gutter=one-twig-two-turns"
+}
+
+test "a parameter that another site has added does no harm" {
+  (address, name) =
+    each(("/?from=mail", "1. After the Storm"), ("/?from=mail&gutter=cloudburst", "11. Cloudburst"))
+  tab = open_tab(address)
+  expect level_name(tab) == name and not tab.is_visible(no_such_gutter)
+}
