@@ -162,7 +162,7 @@ footer > p {
 
 /* Toasts keep clear of the buttons, above and below. */
 .toasts {
-  --toasts-inset: 7rem 0.75rem auto auto;
+  --toasts-inset: 4.25rem 0.75rem auto auto;
 }
 
 dialog {
@@ -178,6 +178,11 @@ dialog header {
 
 dialog header button {
   margin-left: auto;
+}
+
+.uncopied textarea {
+  margin-top: 0.4rem;
+  resize: none;
 }
 
 .help {
@@ -271,6 +276,16 @@ dialog header button {
 @media (max-width: 64rem) {
   .game > footer { column-gap: 1rem; }
   footer > p { font-size: 0.82rem; }
+  .game > header { column-gap: 0.75rem; }
+  .tools { gap: 0; }
+
+  /* Screen readers still get this label. */
+  .tools .copy span {
+    position: absolute;
+    width: 1px;
+    overflow: hidden;
+    clip-path: inset(50%);
+  }
 }
 
 @media (max-width: 44rem) {
@@ -280,11 +295,11 @@ dialog header button {
     padding: 0.5rem 0.75rem;
   }
 
-  .game > header { grid-template-columns: 1fr auto; }
+  .game > header { grid-template-columns: 1fr auto; column-gap: 0.2rem; }
   .game > footer { grid-template-columns: auto 1fr; }
   .level-name { font-size: 1.1rem; }
   .tip { grid-area: 2 / span 2; font-size: 0.95rem; text-align: left; }
-  .tools { gap: 0.15rem; }
+  .tools button { width: clamp(2rem, 9vw, 2.4rem); padding-inline: 0; }
   .score { gap: 0.6rem; }
   .actions { grid-column: span 2; gap: 0.3rem; }
   .actions button { flex: 1; padding-inline: 0.3rem; }

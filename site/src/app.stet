@@ -6,12 +6,14 @@ import ./ending { Ending }
 import ./help { Help }
 import ./hint
 import ./keys
+import ./link
 import ./narration
 import ./picker { Picker }
 import ./session
 import ./sound
 
 with hint.Pace = hint.SmoothPace {}
+with link.Copier = link.BrowserCopier {}
 
 var shows_picker = false
 var shows_help = false
@@ -39,6 +41,7 @@ view Page() {
     <Controls/>
     if @shows_picker { <Picker on.close={@shows_picker = false}/> }
     if @shows_help { <Help on.close={@shows_help = false}/> }
+    <link.CopyByHand/>
     <toasts.ToastList/>
   </main>
 }
@@ -58,6 +61,7 @@ view Masthead() {
       >
         <Icon name={if sound.is_on { icons.volume_2 } else { icons.volume_x }}/>
       </button>
+      <link.CopyButton/>
       <button class="ghost" on.click={@shows_help = true}>
         <Icon name={icons.book_open}/><span>"Rules"</span>
       </button>

@@ -47,3 +47,30 @@ test "a parameter that another site has added does no harm" {
   tab = open_tab(address)
   expect level_name(tab) == name and not tab.is_visible(no_such_gutter)
 }
+
+test "Copy link copies the whole address, and leaves the voyage alone" {
+  tab = open_game()
+  open_level(tab, 11)
+  tab.click("Drift")
+  tab.click("Copy link")
+  expect tab.is_visible("Copied.") and tab.is_enabled("Undo")
+  expect tab.copied() is some(link)
+    and link.starts_with("http")
+    and link.ends_with("/?gutter=cloudburst")
+}
+
+type RefusingCopier {}
+
+RefusingCopier is Copier {
+  fn write(self, _text: Str) -> Copier.write { :refused }
+}
+
+test "if the browser refuses, the link is shown to copy by hand" with Copier = RefusingCopier {} {
+  tab = open_tab("/?gutter=cloudburst")
+  tab.click("Copy link")
+  link = tab.value(css("dialog textarea"))
+  expect link.starts_with("http") and link.ends_with("/?gutter=cloudburst")
+  expect tab.is_focused(css("dialog textarea")) and not tab.is_visible("Copied.")
+  tab.click("Close")
+  expect tab.count(css("dialog")) == 0
+}
