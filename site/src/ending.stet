@@ -30,9 +30,7 @@ view Home(on.browse) {
   <div class="row">
     <button on.click={session.restart()}>"Sail again"</button>
     if @next is some(next) {
-      <button class="primary" autofocus on.click={session.open_level(next)}>
-        "Next gutter"
-      </button>
+      <button class="primary" autofocus on.click={session.open_level(next)}>"Next gutter"</button>
     } else {
       <button class="primary" autofocus on.click={on.browse()}>"See them all"</button>
     }

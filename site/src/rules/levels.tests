@@ -82,7 +82,7 @@ test "all the rain is accounted for, however a level is played" (number: u8, dro
 }
 
 // Draws a chart again, as the mark at each x and y.
-fn marks(chart: Chart) -> Map<(Int, Int), u8> {
+pub fn marks(chart: Chart) -> Map<(Int, Int), u8> {
   (gutter, start) = (chart.gutter, chart.start)
   var drawn = Map<(Int, Int), u8>()
   for at, junction in gutter.junctions {
@@ -106,7 +106,7 @@ fn marks(chart: Chart) -> Map<(Int, Int), u8> {
   drawn
 }
 
-fn written_marks(picture: Str) -> Map<(Int, Int), u8> {
+pub fn written_marks(picture: Str) -> Map<(Int, Int), u8> {
   var written = Map<(Int, Int), u8>()
   for y, row in picture.lines() {
     for x, mark in row.bytes {

@@ -12,7 +12,9 @@ pub fn is_joined_up(gutter: Gutter) -> Bool {
   }
 
   not reached.has(false)
-    and gutter.junctions.all(it => (it.kind == :open) == (it.left is not none or it.right is not none))
+    and gutter.junctions.all(
+      it => (it.kind == :open) == (it.left is not none or it.right is not none)
+    )
 }
 
 // The picture leaves room for the child only past the last column.
@@ -22,7 +24,6 @@ pub fn has_one_home_at_its_end(gutter: Gutter) -> Bool {
 }
 
 pub fn drains(gutter: Gutter) -> Int { gutter.junctions.count(junction => junction.kind == :drain) }
-
 
 // The proved search's count of the fewest moves, which is none if there's no way home.
 pub fn best_moves(gutter: Gutter, start: Scene) -> Int? {
