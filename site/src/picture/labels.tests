@@ -1,4 +1,5 @@
 import ../rules/chart { Chart }
+import ../rules/deal { Weather }
 import ../rules/levels
 import ./passage { Pose }
 import ./paving
@@ -169,4 +170,14 @@ test "on any screen, every figure is in view and 15 pixels tall" {
       }
     }
   }
+}
+
+// The seeds were picked so that every dealt gutter keeps clear. This sample of 20 in each weather
+// shows that they still do.
+test "in a dealt gutter, the figures keep clear as they do in the twelve" {
+  set_time_limit(240s)
+  chart = deal.level(each(Weather.all), 25 * each(1..=20)).chart()
+  canvas = promised_canvases[each(0..promised_canvases.size)]
+  expect first_clash(chart, canvas, gate_stride) is none
+  expect shows_moss(chart, canvas)
 }

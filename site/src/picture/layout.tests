@@ -1,3 +1,4 @@
+import ../rules/deal { Weather }
 import ../rules/levels
 
 const directions = [Point(1.0, 0.0), Point(-1.0, 0.0), Point(0.0, 1.0), Point(0.0, -1.0)]
@@ -28,4 +29,14 @@ pub fn arrows_reach_every_gap(gutter: Gutter) -> Bool {
 
 test "the arrow keys can reach every gap from every other" {
   expect arrows_reach_every_gap(levels.all[each(0..levels.all.size)].chart().gutter)
+}
+
+test "in every dealt gutter, the pointer and the arrow keys can reach each gap" {
+  set_time_limit(120s)
+  (weather, first) = (each(Weather.all), 1 + 100 * each(0..5))
+  for number in first..first + 100 {
+    gutter = deal.level(weather, number).chart().gutter
+    expect gutter.gap_ids().all(id => gap_near(gutter, along_gap(gutter, id, 0.5)) == id)
+    expect arrows_reach_every_gap(gutter)
+  }
 }
