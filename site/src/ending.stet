@@ -22,7 +22,9 @@ view Home(on.browse) {
     "{@moves.with_noun("twig move", "twig moves")}. "
     if @moves <= @par { "It can't be done in fewer." } else { "It can be done in {@par}." }
   </p>
-  if @next is none {
+  if @next is none and session.current is :dealt(weather, _) {
+    <p>"That was the last {weather.title}."</p>
+  } else if @next is none {
     <p>
       "That was the last gutter. You have {logbook.total_stars} of {3 * levels.all.size} stars."
     </p>

@@ -1,4 +1,8 @@
 import test_tabs { css, open_tab, wait }
+import ./narration
+import ./picture/layout
+import ./rules/chart { Chart }
+import ./rules/deal
 import ./player { click_at, gap, level_name, moves, open_game, open_level }
 
 with test_tabs
@@ -57,6 +61,29 @@ test "Copy link copies the whole address, and leaves the voyage alone" {
   expect tab.copied() is some(link)
     and link.starts_with("http")
     and link.ends_with("/?gutter=cloudburst")
+}
+
+test "a friend's phone is dealt the same gutter, from its start" {
+  set_time_limit(180s)
+  Chart { gutter, start } = deal.level(:shower, 17).chart()
+  tab = open_tab("/?gutter=shower-17")
+  click_at(tab, layout.along_gap(gutter, gutter.gap_ids()[0], 0.5))
+  tab.click("Copy link")
+  expect moves(tab) == "1" and tab.is_visible("Copied.")
+  link = tab.copied() else panic("nothing was copied")
+  tab.close()
+
+  friend = test_tabs.open_blank_tab(browser: "phone")
+  friend.resize(390, 700)
+  friend.visit("/?{link.cut('?').1 else ""}")
+  friend.set_frame_rate(1)
+  wait(2s)
+  expect level_name(friend) == "Shower 17" and friend.texts(css(".score dd")) == ["0", "3"]
+  expect player.shows_boat(friend, 0, gutter.junctions[start.boat].lane)
+  for id in gutter.gap_ids() {
+    player.point_at(friend, layout.along_gap(gutter, id, 0.5))
+    expect player.outlook(friend) == narration.preview(gutter, start, id)
+  }
 }
 
 type RefusingCopier {}

@@ -2,7 +2,7 @@
 import json { Json }
 import storage
 import ./rules/level_id { LevelId }
-import ./rules/levels { Level }
+import ./rules/levels
 import ./rules/voyage { Voyage }
 
 // The keys are the levels' names, so that levels can be added or reordered.
@@ -25,21 +25,22 @@ fn Logbook.enter(edit self, name: Text, moves: Int) {
 
 live saved = storage.slot("logbook", Logbook {})
 
-pub live total_stars = levels.all.sum(level => stars(level))
+// This counts only the twelve.
+pub live total_stars = level_id.the_twelve().sum(id => stars(id))
 
-pub fn fewest_moves(level: Level) -> Int? { @saved.value.fewest_moves.get(level.name) }
+pub fn fewest_moves(id: LevelId) -> Int? { @saved.value.fewest_moves.get(id.name()) }
 
-pub fn stars(level: Level) -> Int {
-  fewest_moves(level).map(moves => voyage.stars(moves, level.par)) else 0
+pub fn stars(id: LevelId) -> Int {
+  fewest_moves(id).map(moves => voyage.stars(moves, id.par())) else 0
 }
 
 pub fn first_unfinished() -> LevelId {
-  :drawn(levels.all.find_where(level => stars(level) == 0) else 0)
+  level_id.the_twelve().first_where(id => stars(id) == 0) else :drawn(0)
 }
 
 // This is called before the boat arrives, so each caller has to prove that it will.
-pub fn record(level: Level, won: Voyage) {
-  proved require won.scene.fate(level.chart().gutter) == :home
+pub fn record(id: LevelId, won: Voyage) {
+  proved require won.scene.fate(id.level().chart().gutter) == :home
 
-  @saved.change(it => it.enter(level.name, won.moves))
+  @saved.change(it => it.enter(id.name(), won.moves))
 }

@@ -31,8 +31,8 @@ pub view Picker(on.close) {
             <Thumbnail gutter={level.chart().gutter}/>
             <strong>{id.heading()}</strong>
             <small>
-              <Stars count={logbook.stars(level)}/>
-              if logbook.fewest_moves(level) is some(best) {
+              <Stars count={logbook.stars(id)}/>
+              if logbook.fewest_moves(id) is some(best) {
                 "Par {level.par}, best {best}"
               } else {
                 "Par {level.par}"

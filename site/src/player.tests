@@ -3,8 +3,13 @@ import test_tabs { BrowserTab, TestColor, css, open_tab, wait }
 import ./picture/camera { Camera }
 import ./picture/layout
 import ./picture/point { Point }
+import ./rules/drift { Scene }
 import ./rules/fork { Side }
-import ./rules/levels
+import ./rules/gutter { Gutter }
+import ./rules/chart { Chart }
+import ./rules/level_id
+import ./rules/solving { solve }
+import ./rules/voyage { Turn }
 
 pub fn open_game() -> BrowserTab {
   tab = open_tab("/")
@@ -28,10 +33,15 @@ pub fn gap(column: Int, lane: Int, side: Side) -> Point {
   layout.corner(column, lane).toward(layout.corner(column + 1, lane + side.lane_step), 0.5)
 }
 
+// The gutter that the address names.
+pub fn chart_of(tab: BrowserTab) -> Chart {
+  slug = tab.address().cut('=').1 else panic("the address is bare")
+  (level_id.from_slug(slug) else panic("the address names no gutter")).level().chart()
+}
+
 fn camera_of(tab: BrowserTab) -> Camera {
-  number = level_name(tab).cut('.').0.to_int() else panic("the level has no number")
   box = tab.bounding_box(css("canvas"))
-  Camera(levels.all[number - 1].chart().gutter, Point(box.width, box.height))
+  Camera(chart_of(tab).gutter, Point(box.width, box.height))
 }
 
 // Where a point of the street is on the canvas.
@@ -72,6 +82,34 @@ pub fn shows_water(tab: BrowserTab, column: Int, lane: Int, side: Side) -> Bool 
   downstream = (gap(column, lane, side) - layout.corner(column, lane)).unit()
   color = color_at(tab, gap(column, lane, side) + downstream * 16.0 - downstream.across() * 5.0)
   color.b > 130 and color.b > color.r + 50
+}
+
+// Plays a gutter from its start until the way is clear, in its par or one move more.
+pub fn win_in(tab: BrowserTab, count: Int) {
+  Chart { gutter, start } = chart_of(tab)
+  var moves_left = count
+  for turn in plan_of(count, gutter, start) {
+    if turn is :drop(id) {
+      click_at(tab, layout.along_gap(gutter, id, 0.5))
+      moves_left -= 1
+    } else if moves_left > 0 {
+      tab.click("Drift")
+    }
+  }
+
+  expect moves(tab) == "{count}"
+}
+
+fn plan_of(count: Int, gutter: Gutter, start: Scene) -> List<Turn> {
+  var openings: List<List<Turn>> = [[]]
+  for id in gutter.gap_ids() { openings.push([:drop(id)]) }
+  for opening in openings {
+    scene = opening.first().map(turn => turn.applied_to(start).drifted(gutter)) else start
+    :found(rest) = solve(gutter, scene) else continue
+    if opening.size + rest.count(turn => turn is :drop(_)) == count { return opening + rest }
+  }
+
+  panic("no opening leads home in that many moves")
 }
 
 pub fn wait_for_ending(tab: BrowserTab) -> Text {

@@ -59,7 +59,7 @@ pub fn play(turn: Turn) {
   if before.after(turn, @chart.gutter) == before { return }
   take_turn(turn)
   @history.record(before)
-  if @is_won { logbook.record(@level, @voyage) }
+  if @is_won { logbook.record(@current, @voyage) }
   animate()
 }
 

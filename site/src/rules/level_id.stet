@@ -1,34 +1,58 @@
 // Says which gutter is meant, wherever one is chosen, saved or linked to.
+import ./deal { Number, Weather }
 import ./levels { Level }
 
 type Index = Int where 0 <= it < levels.all.size
 
-pub type LevelId = drawn(index: Index)
+// The twelve were drawn by hand.
+pub type LevelId = drawn(index: Index) | dealt(weather: Weather, number: Number)
 
-pub fn every_id() -> List<LevelId> {
+pub fn the_twelve() -> List<LevelId> {
   List.filled_by(levels.all.size, index => LevelId.drawn(index))
 }
 
+pub fn dealt_in(weather: Weather) -> List<LevelId> {
+  List.filled_by(deal.last_number, i => LevelId.dealt(weather, i + 1))
+}
+
+fn every_id() -> List<LevelId> {
+  the_twelve() + Weather.all.flat_map(weather => dealt_in(weather))
+}
+
 pub fn LevelId.level(self) -> Level {
-  :drawn(index) = self
-  levels.all[index]
+  claim result.name == @name() and result.par == @par()
+
+  match self {
+    :drawn(index) => levels.all[index]
+    :dealt(weather, number) => deal.level(weather, number)
+  }
 }
 
 // Results are saved under this, and links are made from it, so it can never change.
 pub fn LevelId.name(self) -> Text {
-  :drawn(index) = self
-  levels.all[index].name
+  match self {
+    :drawn(index) => levels.all[index].name
+    :dealt(weather, number) => deal.name(weather, number)
+  }
+}
+
+pub fn LevelId.par(self) -> Int {
+  match self {
+    :drawn(index) => levels.all[index].par
+    :dealt(weather, _) => weather.par
+  }
 }
 
 pub fn LevelId.heading(self) -> Text {
-  :drawn(index) = self
-  "{index + 1}. {@name()}"
+  if self is :drawn(index) { "{index + 1}. {@name()}" } else { @name() }
 }
 
 // What "Next gutter" opens.
 pub fn LevelId.next(self) -> LevelId? {
-  :drawn(index) = self
-  LevelId.drawn(try Index.of(index + 1))
+  match self {
+    :drawn(index) => LevelId.drawn(try Index.of(index + 1))
+    :dealt(weather, number) => LevelId.dealt(weather, try Number.of(number + 1))
+  }
 }
 
 // The name as it's written in an address.
