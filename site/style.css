@@ -255,11 +255,61 @@ dialog header button {
   border-color: var(--lamp);
 }
 
-.picker small {
+.picker small,
+.weather p {
   display: flex;
   flex-wrap: wrap;
   justify-content: space-between;
   color: var(--mist);
+}
+
+.picker h3 {
+  margin: 1rem 0 0.5rem;
+  font: 600 1.1rem/1.3 var(--font-heading);
+}
+
+.weathers {
+  display: grid;
+  grid-template-columns: repeat(auto-fit, minmax(min(15rem, 100%), 1fr));
+  gap: 0.75rem;
+  margin: 0;
+}
+
+.weather {
+  display: grid;
+  grid-template-columns: auto 1fr auto;
+  align-items: center;
+  gap: 0.4rem 0.5rem;
+  margin: 0;
+  padding: 0.75rem;
+  border: 1px solid transparent;
+  border-radius: var(--radius);
+  background: var(--dusk);
+}
+
+.weather.current {
+  border-color: var(--lamp);
+}
+
+.weather .tally {
+  grid-column: span 2;
+  color: var(--lamp);
+  text-align: right;
+}
+
+.weather input {
+  grid-column: span 2;
+  min-width: 0;
+}
+
+.weather p {
+  grid-column: span 3;
+  align-items: center;
+  font-size: 0.82rem;
+}
+
+.weather .refusal {
+  color: #ff9a76;
 }
 
 .thumbnail {

@@ -180,6 +180,11 @@ test "in a dialog, a double click does just what a click does" {
   check_double_click(css("dialog button", showing: control), tab => tab.click(dialog))
 }
 
+test "a double click on Sail does just what a click does" {
+  set_time_limit(120s)
+  check_double_click("Sail Shower", tab => tab.click("Gutters"))
+}
+
 test "on a gap, a double click takes one turn" {
   tab = open_game()
   player.point_at(tab, gap(2, 4, :left))
@@ -313,8 +318,8 @@ test "a phone and a laptop leave the gutter the room that its figures were teste
   tab = open_game()
   tab.set_frame_rate(1)
   tab.resize(width, height)
-  for number in 1..=levels.all.size {
-    player.open_level(tab, number)
+  for number in 0..=levels.all.size {
+    if number == 0 { player.sail(tab, "Downpour", 500) } else { player.open_level(tab, number) }
     box = tab.bounding_box(css("canvas"))
     expect box.width == F64(width) and box.height >= room
   }

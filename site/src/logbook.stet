@@ -1,8 +1,8 @@
 // The player's best result in each level, which the browser keeps.
 import json { Json }
 import storage
+import ./rules/deal { Number, Weather }
 import ./rules/level_id { LevelId }
-import ./rules/levels
 import ./rules/voyage { Voyage }
 
 // The keys are the levels' names, so that levels can be added or reordered.
@@ -23,6 +23,17 @@ fn Logbook.enter(edit self, name: Text, moves: Int) {
   @fewest_moves[name] = min(moves, @fewest_moves.get(name) else moves)
 }
 
+fn Logbook.first_not_home(self, weather: Weather) -> Number? {
+  claim if result is some(first) { not @fewest_moves.has(deal.name(weather, first)) }
+  claim every number in 1..(result else 501) { @fewest_moves.has(deal.name(weather, number)) }
+
+  for number in 1..=deal.last_number {
+    if not @fewest_moves.has(deal.name(weather, number)) { return number }
+  }
+
+  none
+}
+
 live saved = storage.slot("logbook", Logbook {})
 
 // This counts only the twelve.
@@ -36,6 +47,15 @@ pub fn stars(id: LevelId) -> Int {
 
 pub fn first_unfinished() -> LevelId {
   level_id.the_twelve().first_where(id => stars(id) == 0) else :drawn(0)
+}
+
+pub fn first_not_home(weather: Weather) -> Number? { @saved.value.first_not_home(weather) }
+
+pub data Tally { home: Int, stars: Int }
+
+pub fn tally(weather: Weather) -> Tally {
+  earned = level_id.dealt_in(weather).map(id => stars(id))
+  Tally { home: earned.count(it => it > 0), stars: earned.sum() }
 }
 
 // This is called before the boat arrives, so each caller has to prove that it will.

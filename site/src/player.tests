@@ -22,6 +22,18 @@ pub fn open_level(tab: BrowserTab, number: Int) {
   tab.click(css(".picker li:nth-child({number}) button"))
 }
 
+pub fn sail(tab: BrowserTab, weather: Str, number: Int) {
+  tab.click("Gutters")
+  tab.type("{weather} number", "{number}")
+  tab.click("Sail {weather}")
+}
+
+// The logbook of someone who has brought a weather's first gutters home in three moves each.
+pub fn logbook_up_to(weather: Str, last: Int) -> Text {
+  results = List.filled_by(last, i => "\"{weather} {i + 1}\": 3").join(", ")
+  "\{\"fewest_moves\": \{{results}}}"
+}
+
 pub fn level_name(tab: BrowserTab) -> Text { tab.texts(css(".level-name"))[0] }
 
 pub fn moves(tab: BrowserTab) -> Text { tab.texts(css(".score dd"))[0] }

@@ -39,3 +39,13 @@ pub fn level(weather: Weather, number: Number) -> Level {
     picture: drawn.picture,
   }
 }
+
+pub fn read_number(typed: Str) -> Number? {
+  claim if typed.trim().bytes.parse_digits(10) is some(n) and 1 <= n <= 500 {
+    result == n
+  } else {
+    result is none
+  }
+
+  Number.of(try typed.trim().bytes.parse_digits(10))
+}

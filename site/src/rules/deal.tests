@@ -89,3 +89,17 @@ test "every name means the gutter that it always has" {
   expect fingerprint(:downpour)
     == "368f898e0495fc5fd1fa7af9daf9085a4729528fa6b85a9c09d2388f727416ef"
 }
+
+test read_number {
+  "1"                    => 1
+  "500"                  => 500
+  " 017 "                => 17
+  "0"                    => none
+  "501"                  => none
+  "2.5"                  => none
+  "-3"                   => none
+  "1e2"                  => none
+  "1 7"                  => none
+  ""                     => none
+  "18446744073709551617" => none
+}

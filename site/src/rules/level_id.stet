@@ -47,6 +47,10 @@ pub fn LevelId.heading(self) -> Text {
   if self is :drawn(index) { "{index + 1}. {@name()}" } else { @name() }
 }
 
+pub fn LevelId.number_in(self, weather: Weather) -> Number? {
+  if self is :dealt(own, number) and own == weather { number } else { none }
+}
+
 // What "Next gutter" opens.
 pub fn LevelId.next(self) -> LevelId? {
   match self {
