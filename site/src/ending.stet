@@ -1,6 +1,7 @@
 // The card that shows when a voyage is over.
 import icons { Icon }
 import ./logbook
+import ./rules/level_id { LevelId }
 import ./rules/levels
 import ./rules/voyage
 import ./session
@@ -37,6 +38,15 @@ view Home(on.browse) {
       <button class="primary" autofocus on.click={on.browse()}>"See them all"</button>
     }
   </div>
+  if @next is none and session.current is :drawn(_) { <FirstDrizzle/> }
+}
+
+view FirstDrizzle() {
+  id = LevelId.dealt(:drizzle, logbook.first_not_home(:drizzle) else return)
+
+  <button on.click={session.open_level(id)}>
+    <Icon name={icons.cloud_drizzle}/>"Sail {id.name()}"
+  </button>
 }
 
 view Drained() {
