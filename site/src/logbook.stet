@@ -4,6 +4,7 @@ import storage
 import ./rules/deal { Number, Weather }
 import ./rules/level_id { LevelId }
 import ./rules/voyage { Voyage }
+import ./session
 
 // The keys are the levels' names, so that levels can be added or reordered.
 data Logbook { fewest_moves: Map<Text, Int> = Map() }
@@ -61,6 +62,9 @@ pub fn tally(weather: Weather) -> Tally {
 // This is called before the boat arrives, so each caller has to prove that it will.
 pub fn record(id: LevelId, won: Voyage) {
   proved require won.scene.fate(id.level().chart().gutter) == :home
+
+  // A result goes only under the gutter that's being played, with the voyage that's on the board.
+  proved require id == session.current and won == session.voyage
 
   @saved.change(it => it.enter(id.name(), won.moves))
 }

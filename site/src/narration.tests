@@ -1,4 +1,5 @@
 import ./rules/chart { Chart }
+import ./rules/deal { Number, Weather }
 import ./rules/levels
 import ./rules/voyage { Turn }
 
@@ -29,7 +30,15 @@ test "advice tells the moves to come from the total, once a move has been made" 
 }
 
 test "no preview is longer than the page has room for" (number: u8, drops: List<u8>) {
-  Chart { gutter, start } = levels.all[number % levels.all.size].chart()
+  check_previews(levels.all[number % levels.all.size].chart(), drops)
+}
+
+test "nor is one in a dealt gutter" (weather: Weather, number: Number, drops: List<u8>) {
+  check_previews(deal.level(weather, number).chart(), drops)
+}
+
+fn check_previews(chart: Chart, drops: [u8]) {
+  (gutter, start) = (chart.gutter, chart.start)
   gaps = gutter.gap_ids()
   var scene = start
   for drop in drops {

@@ -36,6 +36,11 @@ pub fn LevelId.name(self) -> Text {
   }
 }
 
+// So no two gutters share a result.
+pub proof fn names_differ(one: LevelId, other: LevelId) {
+  claim (one.name() == other.name()) == (one == other)
+}
+
 pub fn LevelId.par(self) -> Int {
   match self {
     :drawn(index) => levels.all[index].par
