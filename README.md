@@ -1,9 +1,9 @@
 # Paper Boat, Leaf Dams
 
-A puzzle on a 2D canvas, in twelve rainy gutters. You have one twig. Wherever you drop it, every
-current is worked out again, and the boat and the leaves travel on by one gap. Bring the boat past
-the drains to the child in as few twig moves as you can. You can steer it by hand, but to make par
-you'll mostly need the leaves to build dams for you.
+A puzzle on a 2D canvas, in twelve rainy gutters and 1,500 more that are dealt by number. You have
+one twig. Wherever you drop it, every current is worked out again, and the boat and the leaves
+travel on by one gap. Bring the boat past the drains to the child in as few twig moves as you can.
+You can steer it by hand, but to make par you'll mostly need the leaves to build dams for you.
 
 It's written in Stet, whose pages are experimental. It has only been tried in Chromium.
 
@@ -49,6 +49,11 @@ Downpour at par 4. Each has numbers 1 to 500, as in "Shower 17". These must alwa
 Left alone, a dealt gutter's boat meets a drain, and par can't be made without the leaves that start
 afloat. It has one child, at least two drains, no dead end and no junction that's cut off, and it's
 no longer or broader than Home by Lamplight. No two are the same.
+
+There's never a wait for one, so the page has no "Rain is falling…" and nothing to cancel. Each is
+sketched from a seed that was picked beforehand. That takes a few milliseconds, and the gutter then
+opens as one of the twelve does. So seeds.stet, sketch.stet, the weathers' extents and the gutters'
+names must never change.
 
 In Gutters, a weather's field starts at the gutter that you're in, or else at the lowest number that
 you haven't brought home, or else at 1. It takes digits, with any spaces around them. Each weather
@@ -117,8 +122,17 @@ and forecasting are also proved to end, and never to panic, on a scene that fits
   boat's fate is where it is then, and drifting never changes that.
 - The page records a voyage only if its fate is home, and in such a position takes no turn but a
   drift.
+- It records only the voyage that's on the board, for the gutter that's being played. No two of the
+  1,512 gutters have the same name, which is what results are kept under.
 - Entering a result keeps the better of the old and the new, and leaves other levels' alone. Given
   the moves and the par, the stars are as above.
+
+**Choosing a gutter:**
+
+- A field's text is read as a number just when it's digits for 1 to 500, apart from spaces round it.
+- The first number that isn't home has no result, and all below it have one. If there's no such
+  number, all 500 have one.
+- Looking up the name in a link never gives a gutter that has another.
 
 **Hints,** from any position:
 
@@ -128,7 +142,7 @@ and forecasting are also proved to end, and never to panic, on a scene that fits
 - However many frames it lasts, a search that isn't stopped ends with a hint or with word that
   there's no way home, unless the player has moved on.
 
-The three about what the page records and offers rest on Stet's experimental model of a page.
+The four about what the page records and offers rest on Stet's experimental model of a page.
 
 ## What's checked as it runs
 
@@ -143,8 +157,15 @@ keep it true.
   asking afresh at every turn also gets home in the moves that were first promised.
 - Reading the levels, which are drawn again and compared with their pictures. A picture with any one
   slip is refused, or read as it's drawn. Both searches agree with each par.
+- The dealt gutters, all 1,500 of them. The proved search and the separate one both find that each
+  takes exactly its par, and more than that, or can't be won, without the leaves that start afloat.
+  Each has the shape that's promised above, no two have the same junctions and gaps, and the pointer
+  and the arrows reach every gap. A fingerprint of each weather pins what its names mean, as native
+  code and as JavaScript.
+- The list's fields, tallies and refusals, the cards' offers, links, the history and Copy link. A
+  browser that refuses to copy is a pretend one. Dealt gutters are won on the page in each weather.
 - The page: that a won boat does sail on, that its result reaches the browser's storage with the
-  right moves and under the right level, that a hint goes when the position changes, Undo, and
+  right moves and under the right name, that a hint goes when the position changes, Undo, and
   choosing the gutter that you're in. On a pretend slow device, a hint arrives after several frames,
   and none does if the player drifts meanwhile. The claim above doesn't say who stops a search.
 - What the page shows. Tests play all twelve levels by mouse and the first by touch and by keys, and
@@ -155,6 +176,8 @@ keep it true.
   about, and the twig in every gap, they cover nothing that they mustn't, at least two thirds of
   each gap's moss shows, and a dam's figure is nearest its own dam. The gate samples the previews
   that lift the twig out of a gap, and slow/every_preview.sh checks them all for what's covered.
+  Both take the twelve, and a sample of 60 dealt gutters, which is every 25th. All 1,500 passed the
+  whole check when their seeds were picked.
 - That the pointer and the picture agree on a canvas of any shape, and that a preview's words fit on
   seven sizes of screen.
 - Which sounds a turn makes. Nobody has listened to them.
@@ -162,9 +185,10 @@ keep it true.
 ## The code
 
 site/src/rules/ has the rules and the levels, with no vars or views. Start at fork.stet, then
-flow.stet and drift.stet. search_proof.stet has the lemmas for the hints' search.
+flow.stet and drift.stet. search_proof.stet has the lemmas for the hints' search. deal.stet
+deals a gutter, and scripts/find_seeds.sh picked its seed, by the standards in seed_finder.tests.
 site/src/picture/ draws the canvas, from painter.stet, and labels.stet places its figures. The files
-beside them have the state (session.stet) and the views (app.stet).
+beside them have the state (session.stet), the address (link.stet) and the views (app.stet).
 
-It uses Stet's look, icons, dialog, shortcuts and undo. The card at the end of a voyage isn't a
-dialog, since that's modal, and would dim the child and shut off Undo.
+It uses Stet's look, icons, dialog, toasts, shortcuts and undo. The card at the end of a voyage
+isn't a dialog, since that's modal, and would dim the child and shut off Undo.
