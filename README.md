@@ -21,6 +21,7 @@ It's written in Stet, whose pages are experimental. It has only been tried in Ch
 | Drop it there, for one move | click | tap again | Enter |
 | Let everything travel on, for free | Drift | Drift | D |
 | Undo, restart or get a hint | their buttons | their buttons | Z, R, H |
+| Flip the view | its switch, in Rules | its switch, in Rules | F |
 
 The dashed line is the boat's course, and the orange dots are the leaves'. Once the way is clear,
 the boat sails home by itself. Par earns three stars, one move more earns two, and any other way
@@ -36,6 +37,22 @@ In a window of 390 by 700 or 1280 by 800, no figure covers another, a dam's leav
 twig. On any screen the whole gutter is in view, and figures stay about 15 pixels tall or more. To
 make room for them, a long gutter's lanes spread across a small screen. Where there's still too
 little, each figure takes the spot where it hides the least.
+
+## Flipping the view
+
+The water runs up a tall screen, and from left to right on a wide one. "Flip the view" turns the
+gutter half round, at the same size, so that it runs down, or from right to left. It isn't a mirror
+image, so the curb changes sides and stays on the boat's left. The boat, the child and the figures
+stay upright, and the pointer and the arrows go by what's drawn. These must always hold:
+
+- Flipping never changes a voyage, a hint or a result.
+- The twig lands in the gap that the player pointed at.
+- Figures keep clear in the flipped view as they do in the other.
+
+A flip takes effect at once, even while the boat is moving, and ends any preview. It's no move, and
+no step for Undo. The switch starts off, and the browser keeps it for every gutter and every tab.
+It's no part of a link, and the small pictures in Gutters don't follow it. Like D, F does nothing
+while a dialog is open. Holding it down flips the view only once.
 
 ## Fresh gutters
 
@@ -76,7 +93,8 @@ The brief gives three:
 
 Where it's silent, this page decides:
 
-- Left is the boat's left, toward the curb. That's up on a wide screen, and left on a tall one.
+- Left is the boat's left, toward the curb. That's up on a wide screen, and left on a tall one. In
+  the flipped view it's down, and right.
 - Water divides evenly, and an odd unit goes left. A wide gap holds 8 and a narrow one 3. What won't
   fit takes the other gap, or else spills over the curb, however far from it the junction is.
 - Water that reaches a drain, or the child's puddle, counts as leaving.
