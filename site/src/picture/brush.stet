@@ -13,7 +13,7 @@ pub fn Brush.look_at_street(self, pixel_ratio: F64) {
   @pen.scale(pixel_ratio, pixel_ratio)
   @pen.translate(@camera.size.x / 2.0, @camera.size.y / 2.0)
   @pen.scale(@camera.scale, @camera.scale)
-  if @camera.is_turned { @pen.rotate(-tau / 4.0) }
+  @pen.rotate(-@camera.upright_angle())
   @pen.scale(1, @camera.stretch)
   @pen.translate(-@camera.center.x, -@camera.center.y)
 }
@@ -37,7 +37,7 @@ pub fn Brush.lying(self, at: Point, angle: F64, draw: fn()) {
 
 // Draws something that stays the right way up, whichever way the water runs.
 pub fn Brush.upright(self, at: Point, draw: fn()) {
-  @lying(at, if @camera.is_turned { tau / 4.0 } else { 0.0 }, draw)
+  @lying(at, @camera.upright_angle(), draw)
 }
 
 pub fn Brush.faded(self, opacity: F64, draw: fn()) {

@@ -1,5 +1,6 @@
 // Fits the street to the canvas. On a tall canvas the water runs up and not down, so that the
-// boat's left is the player's left.
+// boat's left is the player's left. A flipped view is turned half round from there. It isn't
+// mirrored, since the curb has to stay on the boat's left.
 import ../rules/gutter { Gutter }
 import ./layout
 import ./point { Point }
@@ -11,9 +12,16 @@ pub const legible_scale = 0.68 / 0.9
 
 // `size` is the canvas's, in CSS pixels. `center` is the point of the street that's in its middle.
 // The ground is drawn `stretch` times too broad, but the things on it keep their shapes.
-pub data Camera { size: Point, center: Point, scale: F64, stretch: F64, is_turned: Bool }
+pub data Camera {
+  size: Point,
+  center: Point,
+  scale: F64,
+  stretch: F64,
+  is_turned: Bool,
+  is_flipped: Bool,
+}
 
-pub fn Camera.new(gutter: Gutter, size: Point) -> Camera {
+pub fn Camera.new(gutter: Gutter, size: Point, is_flipped: Bool = false) -> Camera {
   columns = gutter.junctions.map(junction => junction.column).max() else 0
   lanes = gutter.junctions.map(junction => junction.lane).max() else 0
   is_turned = size.y > size.x
@@ -30,13 +38,17 @@ pub fn Camera.new(gutter: Gutter, size: Point) -> Camera {
 
   // Where a long gutter is drawn too small for its figures, the lanes spread into the spare room.
   stretch = max(min(fit.y, legible_scale) / scale, 1.0)
-  Camera { size, center: least.toward(most, 0.5), scale, stretch, is_turned }
+  Camera { size, center: least.toward(most, 0.5), scale, stretch, is_turned, is_flipped }
 }
 
 // The direction in the street that shows as this one on the canvas.
 pub fn Camera.street_direction(self, direction: Point) -> Point {
-  if @is_turned { direction.across() } else { direction }
+  unflipped = if @is_flipped { -direction } else { direction }
+  if @is_turned { unflipped.across() } else { unflipped }
 }
+
+// The angle in the street that shows as level, and the right way up, on the canvas.
+pub fn Camera.upright_angle(self) -> F64 { @street_direction(Point(1.0, 0.0)).angle() }
 
 pub fn Camera.to_street(self, pixel: Point) -> Point {
   offset = @street_direction(pixel - @size / 2.0) / @scale
@@ -45,7 +57,8 @@ pub fn Camera.to_street(self, pixel: Point) -> Point {
 
 pub fn Camera.to_canvas(self, point: Point) -> Point {
   offset = Point(point.x - @center.x, (point.y - @center.y) * @stretch) * @scale
-  @size / 2.0 + (if @is_turned { -offset.across() } else { offset })
+  unflipped = if @is_turned { -offset.across() } else { offset }
+  @size / 2.0 + (if @is_flipped { -unflipped } else { unflipped })
 }
 
 // The angle at which a thing is drawn, so that one that lies square across a gap still does once

@@ -15,10 +15,49 @@ test "on a tall canvas, downstream is up and the curb is on the left" {
   expect camera.to_street(Point(0.0, 400.0)).y < layout.curb_y
 }
 
+test "flipped, downstream is down or to the left, and the curb is still on the boat's left" {
+  gutter = levels.all[0].chart().gutter
+  tall = Camera(gutter, Point(400.0, 800.0), is_flipped: true)
+  expect tall.to_street(Point(200.0, 800.0)).x > tall.center.x
+  expect tall.to_street(Point(400.0, 400.0)).y < layout.curb_y
+
+  wide = Camera(gutter, Point(800.0, 400.0), is_flipped: true)
+  expect wide.to_street(Point(0.0, 200.0)).x > wide.center.x
+  expect wide.to_street(Point(400.0, 400.0)).y < layout.curb_y
+}
+
+const canvases = [Point(390.0, 507.0), Point(320.0, 284.0), Point(1280.0, 664.0)]
+
+test "a flipped view shows the same part of the street, just as large" {
+  gutter = levels.all[each(0..levels.all.size)].chart().gutter
+  for size in canvases {
+    (usual, flipped) = (Camera(gutter, size), Camera(gutter, size, is_flipped: true))
+    expect flipped.visible() == usual.visible()
+    expect (flipped.scale, flipped.stretch) == (usual.scale, usual.stretch)
+  }
+}
+
+test "an arrow moves the aim the way that it points, unless no gap lies that way" {
+  gutter = levels.all[each(0..levels.all.size)].chart().gutter
+  camera = Camera(gutter, canvases[each(0..canvases.size)], is_flipped: each(false, true))
+  middles = gutter.gap_ids().map(id => camera.to_canvas(layout.along_gap(gutter, id, 0.5)))
+
+  // Gaps in one row are out of line by less than this, since their corners are nudged.
+  slack = 15.0 * camera.scale * camera.stretch
+  for arrow in [Point(1.0, 0.0), Point(-1.0, 0.0), Point(0.0, 1.0), Point(0.0, -1.0)] {
+    for i, id in gutter.gap_ids() {
+      next = layout.next_gap(gutter, id, camera.street_direction(arrow))
+      step = camera.to_canvas(layout.along_gap(gutter, next, 0.5)) - middles[i]
+      expect (step.dot(arrow) > slack) == middles.any(it => (it - middles[i]).dot(arrow) > slack)
+    }
+  }
+}
+
 test "the middle of a gap on the canvas picks that gap, however far the lanes are spread" {
   gutter = levels.all[each(0..levels.all.size)].chart().gutter
-  for size in [Point(390.0, 507.0), Point(320.0, 284.0), Point(1280.0, 664.0)] {
-    camera = Camera(gutter, size)
+  is_flipped = each(false, true)
+  for size in canvases {
+    camera = Camera(gutter, size, is_flipped: is_flipped)
     for id in gutter.gap_ids() {
       pixel = camera.to_canvas(layout.along_gap(gutter, id, 0.5))
       expect 0.0 < pixel.x < size.x and 0.0 < pixel.y < size.y

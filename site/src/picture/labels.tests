@@ -98,27 +98,37 @@ fn clashes(camera: Camera, gutter: Gutter, scene: Scene, laid: GapId?) -> List<T
   found
 }
 
-// Of the ways to lift the twig from one gap and try it in another, this takes one in `stride`.
-fn first_clash(chart: Chart, canvas: Point, stride: Int) -> Text? {
-  (gutter, camera) = (chart.gutter, Camera(chart.gutter, canvas))
-  places = twig_places(gutter)
-  for i, scene in every_set_of_dams(gutter, chart.start) {
+// Each scene that can be drawn, and where the twig lies in it. Of the ways to lift the twig from
+// one gap and try it in another, this takes one in `stride`.
+fn previews(chart: Chart, stride: Int) -> List<(Scene, GapId?)> {
+  places = twig_places(chart.gutter)
+  var found = List<(Scene, GapId?)>()
+  for i, scene in every_set_of_dams(chart.gutter, chart.start) {
     for j, twig in places {
       for k, laid in places {
         is_sampled = twig is not none and (i + j + k) % stride == 0
         if laid == twig or laid is none or is_sampled {
-          if clashes(camera, gutter, Scene { ..scene, twig }, laid) is [clash, ..] { return clash }
+          found.push((Scene { ..scene, twig }, laid))
         }
       }
     }
+  }
+
+  found
+}
+
+fn first_clash(chart: Chart, canvas: Point, stride: Int, is_flipped: Bool = false) -> Text? {
+  camera = Camera(chart.gutter, canvas, is_flipped: is_flipped)
+  for (scene, laid) in previews(chart, stride) {
+    if clashes(camera, chart.gutter, scene, laid) is [clash, ..] { return clash }
   }
 
   none
 }
 
 // Whether two thirds of each narrow gap's moss always shows.
-fn shows_moss(chart: Chart, canvas: Point) -> Bool {
-  (gutter, camera) = (chart.gutter, Camera(chart.gutter, canvas))
+fn shows_moss(chart: Chart, canvas: Point, is_flipped: Bool = false) -> Bool {
+  (gutter, camera) = (chart.gutter, Camera(chart.gutter, canvas, is_flipped: is_flipped))
   narrows = gutter.gap_ids().filter(id => gutter.gap(id).width == :narrow)
   mosses = narrows.map(id => paving.moss(gutter, id).map(tuft => camera.to_canvas(tuft)))
   spans = mosses.map(tufts => tufts.map(tuft => (tuft - tufts[0]).length()).max() else 0.0)
@@ -148,21 +158,25 @@ const gate_stride = 30
 test "wherever the twig lies or is tried, no figure covers it, a dam or another figure" {
   set_time_limit(240s)
   chart = levels.all[each(0..levels.all.size)].chart()
-  expect first_clash(chart, promised_canvases[each(0..promised_canvases.size)], gate_stride) is none
+  canvas = promised_canvases[each(0..promised_canvases.size)]
+  expect first_clash(chart, canvas, gate_stride, is_flipped: each(false, true)) is none
 }
 
 test "most of each narrow gap's moss shows, whatever the figures" {
   set_time_limit(120s)
   chart = levels.all[each(0..levels.all.size)].chart()
-  expect shows_moss(chart, promised_canvases[each(0..promised_canvases.size)])
+  canvas = promised_canvases[each(0..promised_canvases.size)]
+  expect shows_moss(chart, canvas, is_flipped: each(false, true))
 }
 
 test "on any screen, every figure is in view and 15 pixels tall" {
   Chart { gutter, start } = levels.all[each(0..levels.all.size)].chart()
   small_canvases = [Point(320.0, 284.0), Point(360.0, 410.0), Point(568.0, 192.0)]
+  is_flipped = each(false, true)
   for size in promised_canvases[..] + small_canvases {
+    camera = Camera(gutter, size, is_flipped: is_flipped)
     for twig in twig_places(gutter) {
-      for label in place(Camera(gutter, size), gutter, Scene { ..start, twig }, none) {
+      for label in place(camera, gutter, Scene { ..start, twig }, none) {
         Pill { at, reach, radius } = label.pill
         expect radius > 7.47
         expect reach + radius <= at.x <= size.x - reach - radius
@@ -180,4 +194,20 @@ test "in a dealt gutter, the figures keep clear as they do in the twelve" {
   canvas = promised_canvases[each(0..promised_canvases.size)]
   expect first_clash(chart, canvas, gate_stride) is none
   expect shows_moss(chart, canvas)
+}
+
+// So the seeds, which were picked in the usual view, keep the figures clear in both.
+test "in a dealt gutter, flipping leaves each figure on the same spot of the street" {
+  set_time_limit(240s)
+  chart = deal.level(each(Weather.all), 25 * each(1..=20)).chart()
+  for (scene, laid) in previews(chart, gate_stride) {
+    for canvas in promised_canvases {
+      usual = place(Camera(chart.gutter, canvas), chart.gutter, scene, laid)
+      flipped = place(Camera(chart.gutter, canvas, is_flipped: true), chart.gutter, scene, laid)
+      expect flipped.map(label => label.gauge) == usual.map(label => label.gauge)
+      for i, label in flipped {
+        expect (canvas - label.pill.at - usual[i].pill.at).length() < 0.001
+      }
+    }
+  }
 }
