@@ -1,6 +1,7 @@
 // The canvas: the loop that paints it, and the ways to aim the twig on it.
 import browser
 import page
+import ./flip
 import ./hint
 import ./picture/camera { Camera }
 import ./picture/layout
@@ -23,7 +24,7 @@ var pressed: GapId? = none
 // they could disagree on which way the water runs.
 fn current_camera() -> Camera {
   box = page.rect("#board") else panic("the canvas is always there")
-  Camera(session.chart.gutter, Point(box.width, box.height))
+  Camera(session.chart.gutter, Point(box.width, box.height), is_flipped: flip.is_on)
 }
 
 fn paint_frames(canvas: HTMLCanvasElement) {

@@ -1,21 +1,11 @@
 import test_tabs { BrowserTab, TestColor, css, wait }
 import ./narration
 import ./picture/passage
-import ./player { gap, moves, open_game, outlook, pixel, wait_for_ending }
+import ./player { gap, moves, open_game, outlook, pixel, tap, touch, wait_for_ending }
 import ./rules/drift { Scene }
 import ./rules/levels { Level }
 
 with test_tabs
-
-fn touch(tab: BrowserTab, point: Point) {
-  at = pixel(tab, point)
-  tab.finger_down(css("canvas"), at.x, at.y)
-}
-
-fn tap(tab: BrowserTab, point: Point) {
-  touch(tab, point)
-  tab.finger_up()
-}
 
 test "on a phone, one tap tries a gap and a second drops the twig" {
   tab = open_game()
@@ -125,7 +115,9 @@ test "on a square canvas, the twig goes where the pointer is" {
 test "the pointer, the arrows and the picture agree, whatever the canvas's shape" {
   set_time_limit(120s)
   tab = open_game()
-  width = each(360, 600, 800, 1100)
+  (width, is_flipped) = (each(360, 600, 800, 1100), each(false, true))
+  if is_flipped { tab.press("f") }
+  (tall_key, wide_key) = if is_flipped { ("right", "down") } else { ("left", "up") }
   for extra in [-150, -1, 0, 1, 150] {
     square_off(tab, width, extra)
     player.point_at(tab, gap(1, 1, :left))
@@ -135,7 +127,7 @@ test "the pointer, the arrows and the picture agree, whatever the canvas's shape
 
     player.point_at(tab, gap(1, 1, :right))
     box = tab.bounding_box(css("canvas"))
-    tab.press(if box.height > box.width { "left" } else { "up" })
+    tab.press(if box.height > box.width { tall_key } else { wide_key })
     expect outlook(tab) == "With the twig here, the boat is home in 4 turns. Enter drops it."
   }
 }

@@ -1,6 +1,7 @@
 // The dialog that explains the rules.
 import widgets/dialog
 import widgets/shortcuts
+import ./flip
 import ./keys
 import ./rules/gutter { Width }
 
@@ -10,6 +11,10 @@ pub view Help(on.close) {
       <h2>"How to play"</h2>
       <button class="ghost" on.click={on.close()}>"Close"</button>
     </header>
+    <label>
+      <input type="checkbox" role="switch" checked={flip.is_on} on.change={flip.toggle()}/>
+      "Flip the view"
+    </label>
     <p>
       "Bring the boat to the child in as few twig moves as you can. Point at a gap to try the twig there, "
       "and click to drop it. On a touch screen, tap once to try and again to drop. "

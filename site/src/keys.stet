@@ -1,11 +1,12 @@
 // The keyboard's shortcuts.
 import widgets/shortcuts { Command }
 import ./board
+import ./flip
 import ./hint
 import ./picture/point { Point }
 import ./session
 
-pub type Action = aim(direction: Point) | stop_aiming | drift | undo | restart | hint
+pub type Action = aim(direction: Point) | stop_aiming | drift | undo | restart | hint | flip
 
 pub const commands: List<Command<Action>> = [
   Command { id: :aim(Point(-1.0, 0.0)), label: "Aim left", keys: "left" },
@@ -17,6 +18,7 @@ pub const commands: List<Command<Action>> = [
   Command { id: :undo, label: "Undo", keys: "z" },
   Command { id: :restart, label: "Restart", keys: "r" },
   Command { id: :hint, label: "Hint", keys: "h" },
+  Command { id: :flip, label: "Flip the view", keys: "f" },
 ]
 
 var listener = shortcuts.Listener()
@@ -30,5 +32,6 @@ pub fn press(event: KeyEvent) {
     :undo => session.take_back()
     :restart => session.restart()
     :hint => hint.ask()
+    :flip => if not event.repeat { flip.toggle() }
   }
 }

@@ -51,9 +51,10 @@ pub fn chart_of(tab: BrowserTab) -> Chart {
   (level_id.from_slug(slug) else panic("the address names no gutter")).level().chart()
 }
 
-fn camera_of(tab: BrowserTab) -> Camera {
+pub fn camera_of(tab: BrowserTab) -> Camera {
   box = tab.bounding_box(css("canvas"))
-  Camera(chart_of(tab).gutter, Point(box.width, box.height))
+  is_flipped = tab.stored(:local, "flipped") == "true"
+  Camera(chart_of(tab).gutter, Point(box.width, box.height), is_flipped: is_flipped)
 }
 
 // Where a point of the street is on the canvas.
@@ -62,8 +63,9 @@ pub fn pixel(tab: BrowserTab, point: Point) -> Point { pixel_for(camera_of(tab),
 pub fn pixel_for(camera: Camera, point: Point) -> Point {
   offset =
     Point(point.x - camera.center.x, (point.y - camera.center.y) * camera.stretch) * camera.scale
-  camera.size / 2.0
+  usual = camera.size / 2.0
     + (if camera.size.y > camera.size.x { Point(offset.y, -offset.x) } else { offset })
+  if camera.is_flipped { camera.size - usual } else { usual }
 }
 
 pub fn point_at(tab: BrowserTab, point: Point) {
@@ -75,6 +77,16 @@ pub fn click_at(tab: BrowserTab, point: Point) {
   point_at(tab, point)
   tab.pointer_down()
   tab.pointer_up()
+}
+
+pub fn touch(tab: BrowserTab, point: Point) {
+  at = pixel(tab, point)
+  tab.finger_down(css("canvas"), at.x, at.y)
+}
+
+pub fn tap(tab: BrowserTab, point: Point) {
+  touch(tab, point)
+  tab.finger_up()
 }
 
 pub fn color_at(tab: BrowserTab, point: Point) -> TestColor {

@@ -36,9 +36,7 @@ pub fn Brush.lying(self, at: Point, angle: F64, draw: fn()) {
 }
 
 // Draws something that stays the right way up, whichever way the water runs.
-pub fn Brush.upright(self, at: Point, draw: fn()) {
-  @lying(at, @camera.upright_angle(), draw)
-}
+pub fn Brush.upright(self, at: Point, draw: fn()) { @lying(at, @camera.upright_angle(), draw) }
 
 pub fn Brush.faded(self, opacity: F64, draw: fn()) {
   before = @pen.global_alpha

@@ -1,0 +1,152 @@
+import test_tabs { BrowserTab, css, open_tab, role, wait }
+import ./picture/layout
+import ./picture/point { Point }
+import ./player { gap, level_name, moves, outlook, pixel, tap, wait_for_ending }
+import ./rules/chart { Chart }
+
+with test_tabs
+
+const switch = "Flip the view"
+
+type Edge = top | bottom | left | right
+
+fn open_at(slug: Str, width: Int, height: Int) -> BrowserTab {
+  tab = open_tab("/?gutter={slug}")
+  tab.set_frame_rate(2)
+  tab.resize(width, height)
+  tab
+}
+
+fn switch_is_on(tab: BrowserTab) -> Bool {
+  tab.click("Rules")
+  is_checked = tab.is_checked(role(:switch, switch))
+  tab.click("Close")
+  is_checked
+}
+
+fn click_switch(tab: BrowserTab) {
+  tab.click("Rules")
+  tab.click(role(:switch, switch))
+  tab.click("Close")
+}
+
+// The end of the canvas that a pixel is within a quarter of.
+fn end_near(tab: BrowserTab, at: Point) -> Edge? {
+  size = player.camera_of(tab).size
+  is_tall = size.y > size.x
+  part = if is_tall { at.y / size.y } else { at.x / size.x }
+  if part < 0.25 {
+    return if is_tall { :top } else { :left }
+  }
+
+  if part > 0.75 {
+    return if is_tall { :bottom } else { :right }
+  }
+
+  none
+}
+
+// Where the boat is drawn, upright, before it has moved.
+fn boat_end(tab: BrowserTab) -> Edge? {
+  wait(1s)
+  Chart { gutter, start } = player.chart_of(tab)
+  lane = gutter.junctions[start.boat].lane
+  if not player.shows_boat(tab, 0, lane) { return none }
+  end_near(tab, pixel(tab, layout.corner(0, lane)))
+}
+
+test "on a phone, the switch sends the boat down the screen, in this gutter and the next" {
+  set_time_limit(120s)
+  tab = open_at("after-the-storm", 390, 700)
+  expect boat_end(tab) == :bottom and not switch_is_on(tab)
+  click_switch(tab)
+  expect boat_end(tab) == :top
+  expect outlook(tab) == "Left alone, the boat meets a drain in 2 turns."
+
+  for _ in 0..2 { tap(tab, gap(0, 2, :left)) }
+  expect wait_for_ending(tab) == "Safe home! 1 twig move. It can't be done in fewer."
+  expect tab.is_visible(role(:img, "3 of 3 stars"))
+  tab.click("Next gutter")
+  expect level_name(tab) == "2. One Twig, Two Turns" and boat_end(tab) == :top
+}
+
+test "F is listed with the keys, and like D does nothing behind a dialog" {
+  tab = player.open_game()
+  tab.click("Rules")
+  tab.click("Keys")
+  expect tab.texts(css(".shortcuts dt")).has(switch)
+  expect tab.texts(css(".shortcuts dd")).has("F")
+  tab.press("f")
+  expect not tab.is_checked(role(:switch, switch))
+  tab.click("Close")
+  tab.press("f")
+  expect switch_is_on(tab)
+  click_switch(tab)
+  expect not switch_is_on(tab)
+}
+
+test "holding F flips once, and the browser's Find doesn't flip at all" {
+  tab = player.open_game()
+  tab.key_down("f")
+  tab.key_repeat("f")
+  tab.key_up("f")
+  tab.press("ctrl+f")
+  expect switch_is_on(tab)
+}
+
+test "the browser remembers the switch, and a link doesn't carry it" {
+  set_time_limit(120s)
+  tab = open_at("cloudburst", 1280, 800)
+  tab.click("Copy link")
+  link = tab.copied() else panic("nothing was copied")
+  tab.set_clipboard("")
+  tab.press("f")
+  tab.click("Copy link")
+  expect tab.copied() == link and link.ends_with("/?gutter=cloudburst")
+  tab.reload()
+  expect boat_end(tab) == :right and switch_is_on(tab)
+  tab.close()
+
+  friend = open_tab("/?gutter=cloudburst", browser: "friend")
+  friend.set_frame_rate(2)
+  expect level_name(friend) == "11. Cloudburst" and boat_end(friend) == :left
+  expect not switch_is_on(friend)
+}
+
+test "the small pictures in Gutters don't flip" {
+  tab = player.open_game()
+  tab.click("Gutters")
+  before = tab.bounding_boxes(css(".thumbnail circle"))
+  tab.click("Close")
+  click_switch(tab)
+  tab.click("Gutters")
+  expect before.size > 12 and tab.bounding_boxes(css(".thumbnail circle")) == before
+}
+
+test "a flip ends a finger's preview, even one from another tab, so the next tap drops no twig" {
+  tab = open_at("after-the-storm", 390, 700)
+  tap(tab, gap(1, 1, :left))
+  expect outlook(tab).ends_with("Tap again to drop it.")
+  match each("key", "switch", "other tab") {
+    "key" => tab.press("f")
+    "switch" => click_switch(tab)
+    else => tab.store(:local, "flipped", "true")
+  }
+
+  expect boat_end(tab) == :top and outlook(tab).starts_with("Left alone")
+  tap(tab, gap(1, 1, :left))
+  expect moves(tab) == "0" and outlook(tab).ends_with("Tap again to drop it.")
+}
+
+test "the view flips even if the browser can't save it" {
+  tab = open_at("after-the-storm", 390, 700)
+  tab.set_storage_full(true)
+  tab.press("f")
+  expect switch_is_on(tab)
+
+  // The helpers go by what's saved, so this turns the boat's place round by itself.
+  wait(1s)
+  camera = player.camera_of(tab)
+  sail = camera.size - pixel(tab, layout.corner(0, 2)) + Point(-4.0, -17.0) * camera.scale
+  expect tab.color_at(css("canvas"), sail.x, sail.y).r > 230
+}
