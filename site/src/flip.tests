@@ -55,12 +55,28 @@ fn boat_end(tab: BrowserTab) -> Edge? {
   end_near(tab, pixel(tab, layout.corner(0, lane)))
 }
 
+// Where the child is drawn, with the yellow coat between the umbrella and the red boots.
+fn child_end(tab: BrowserTab) -> Edge? {
+  camera = player.camera_of(tab)
+  at = pixel(tab, camera.child_point(player.chart_of(tab).gutter))
+  side = if camera.is_flipped and not camera.is_turned { -1.0 } else { 1.0 }
+  [umbrella, coat, boot] = [Point(48.0, -76.0), Point(6.0, 2.0), Point(8.0, 26.0)].map(part => {
+    tab.color_at(css("canvas"), at.x + side * part.x * camera.scale, at.y + part.y * camera.scale)
+  }) else panic("there are three parts")
+
+  is_upright = coat.r > 230
+    and coat.g > 180
+    and coat.b < 100
+    and [umbrella, boot].all(color => color.r > 190 and color.g < 110)
+  if is_upright { end_near(tab, at) } else { none }
+}
+
 test "on a phone, the switch sends the boat down the screen, in this gutter and the next" {
   set_time_limit(120s)
   tab = open_at("after-the-storm", 390, 700)
-  expect boat_end(tab) == :bottom and not switch_is_on(tab)
+  expect boat_end(tab) == :bottom and child_end(tab) == :top and not switch_is_on(tab)
   click_switch(tab)
-  expect boat_end(tab) == :top
+  expect boat_end(tab) == :top and child_end(tab) == :bottom
   expect outlook(tab) == "Left alone, the boat meets a drain in 2 turns."
 
   for _ in 0..2 { tap(tab, gap(0, 2, :left)) }
@@ -68,6 +84,14 @@ test "on a phone, the switch sends the boat down the screen, in this gutter and 
   expect tab.is_visible(role(:img, "3 of 3 stars"))
   tab.click("Next gutter")
   expect level_name(tab) == "2. One Twig, Two Turns" and boat_end(tab) == :top
+}
+
+test "on a wide screen, a child in the last lane is flipped whole, and faces the boat" {
+  set_time_limit(120s)
+  tab = open_at("one-twig-two-turns", 1280, 800)
+  expect boat_end(tab) == :left and child_end(tab) == :right
+  tab.press("f")
+  expect boat_end(tab) == :right and child_end(tab) == :left
 }
 
 test "F is listed with the keys, and like D does nothing behind a dialog" {
@@ -124,6 +148,7 @@ test "the small pictures in Gutters don't flip" {
 }
 
 test "a flip ends a finger's preview, even one from another tab, so the next tap drops no twig" {
+  set_time_limit(120s)
   tab = open_at("after-the-storm", 390, 700)
   tap(tab, gap(1, 1, :left))
   expect outlook(tab).ends_with("Tap again to drop it.")

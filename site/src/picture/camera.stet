@@ -10,6 +10,9 @@ const greatest_scale = 1.6
 // Figures shrink with the street only down to this scale, so that they can still be read.
 pub const legible_scale = 0.68 / 0.9
 
+// How far the child's umbrella reaches up the canvas, at the top of a jump.
+const child_reach = 116.0
+
 // `size` is the canvas's, in CSS pixels. `center` is the point of the street that's in its middle.
 // The ground is drawn `stretch` times too broad, but the things on it keep their shapes.
 pub data Camera {
@@ -79,4 +82,15 @@ pub fn Camera.visible(self) -> (Point, Point) {
   half = (if @is_turned { Point(@size.y, @size.x) } else { @size }) / (2.0 * @scale)
   reach = Point(half.x, half.y / @stretch)
   (@center - reach, @center + reach)
+}
+
+// The child stays upright, so in a flipped view the umbrella reaches the other way over the street.
+// On a tall canvas it would hide the boat in the puddle, and on a wide one it could run off the
+// top.
+pub fn Camera.child_point(self, gutter: Gutter) -> Point {
+  usual = layout.puddle(gutter) + Point(68.0, 0.0)
+  if not @is_flipped { return usual }
+  if @is_turned { return usual + Point(62.0, 0.0) }
+  (_, most) = @visible()
+  Point(usual.x, min(usual.y, most.y - child_reach / @stretch))
 }

@@ -1,3 +1,4 @@
+import ../rules/deal { Weather }
 import ../rules/levels
 
 test "every junction and the child's puddle show, on a wide canvas and on a tall one" {
@@ -63,5 +64,60 @@ test "the middle of a gap on the canvas picks that gap, however far the lanes ar
       expect 0.0 < pixel.x < size.x and 0.0 < pixel.y < size.y
       expect layout.gap_near(gutter, camera.to_street(pixel)) == id
     }
+  }
+}
+
+// A box on the canvas.
+data Bounds { least: Point, most: Point }
+
+fn upright_bounds(camera: Camera, at: Point, least: Point, most: Point) -> Bounds {
+  pixel = camera.to_canvas(at)
+  Bounds { least: pixel + least * camera.scale, most: pixel + most * camera.scale }
+}
+
+// These two cover what figures.stet draws, however it bobs, sways or jumps.
+fn boat_bounds(camera: Camera, at: Point) -> Bounds {
+  upright_bounds(camera, at, Point(-33.0, -35.0), Point(33.0, 15.0))
+}
+
+fn child_bounds(camera: Camera, gutter: Gutter) -> Bounds {
+  (left, right) = if camera.is_turned { (-35.0, 60.0) } else { (-60.0, 35.0) }
+  upright_bounds(camera, camera.child_point(gutter), Point(left, -115.0), Point(right, 40.0))
+}
+
+fn Bounds.is_within(self, size: Point) -> Bool {
+  0.0 <= @least.x and @most.x <= size.x and 0.0 <= @least.y and @most.y <= size.y
+}
+
+// Two that only touch don't count, since the child's hand meets the bow in the usual view too.
+fn Bounds.overlaps(self, other: Bounds) -> Bool {
+  width = min(@most.x, other.most.x) - max(@least.x, other.least.x)
+  height = min(@most.y, other.most.y) - max(@least.y, other.least.y)
+  min(width, height) > 0.001
+}
+
+fn check_flipped_boat_and_child(gutter: Gutter) {
+  junctions = List.filled_by(gutter.junctions.size, at => layout.junction_point(gutter, at))
+  for size in canvases[..] + [Point(320.0, 330.0), Point(568.0, 192.0), Point(768.0, 880.0)] {
+    camera = Camera(gutter, size, is_flipped: true)
+    child = child_bounds(camera, gutter)
+    expect child.is_within(size)
+    for at in junctions + [layout.puddle(gutter)] {
+      boat = boat_bounds(camera, at)
+      expect boat.is_within(size)
+      expect not boat.overlaps(child)
+    }
+  }
+}
+
+test "flipped, the boat and the child are wholly in view, and the child never hides the boat" {
+  check_flipped_boat_and_child(levels.all[each(0..levels.all.size)].chart().gutter)
+}
+
+test "flipped, the boat and the child show whole in every dealt gutter" {
+  set_time_limit(120s)
+  (weather, first) = (each(Weather.all), 1 + 100 * each(0..5))
+  for number in first..first + 100 {
+    check_flipped_boat_and_child(deal.level(weather, number).chart().gutter)
   }
 }

@@ -67,6 +67,8 @@ pub fn draw_twig(brush: Brush, at: Point, angle: F64, size: F64 = 1.0) {
 // The child stands in the puddle in a raincoat, and jumps for joy when the boat is home.
 pub fn draw_child(brush: Brush, at: Point, is_glad: Bool) {
   brush.upright(at, () => {
+    // The child reaches out to the left, unless the boat comes from the right.
+    if brush.camera.is_flipped and not brush.camera.is_turned { brush.pen.scale(-1, 1) }
     brush.oval(Point(0.0, 33.0), 56.0, 14.0, "#06263c70")
     if is_glad {
       brush.pen.translate(0, -12.0 * (brush.seconds * 5.0).sin().abs())

@@ -125,7 +125,7 @@ fn draw_boat_and_child(brush: Brush, gutter: Gutter, passage: Passage) {
   figures.draw_boat(brush, boat.at, boat.angle, boat.size)
   figures.draw_child(
     brush,
-    layout.puddle(gutter) + Point(68.0, 0.0),
+    brush.camera.child_point(gutter),
     passage.after.boat == layout.home(gutter),
   )
 }
