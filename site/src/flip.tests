@@ -1,8 +1,11 @@
 import test_tabs { BrowserTab, css, open_tab, role, wait }
+import ./narration
 import ./picture/layout
+import ./picture/passage
 import ./picture/point { Point }
 import ./player { gap, level_name, moves, outlook, pixel, tap, wait_for_ending }
 import ./rules/chart { Chart }
+import ./rules/gutter { GapId }
 
 with test_tabs
 
@@ -174,4 +177,115 @@ test "the view flips even if the browser can't save it" {
   camera = player.camera_of(tab)
   sail = camera.size - pixel(tab, layout.corner(0, 2)) + Point(-4.0, -17.0) * camera.scale
   expect tab.color_at(css("canvas"), sail.x, sail.y).r > 230
+}
+
+// The gap that the gold ring is drawn round.
+fn ringed_gap(tab: BrowserTab) -> GapId? {
+  wait(1s)
+  (gutter, camera) = (player.chart_of(tab).gutter, player.camera_of(tab))
+  gutter.gap_ids().first_where(id => {
+    middle = player.pixel_for(camera, layout.along_gap(gutter, id, 0.5))
+    [0.0, 2.0, 4.0].all(angle => {
+      at = middle + Point.polar(angle, 32.0 * camera.scale)
+      color = tab.color_at(css("canvas"), at.x, at.y)
+      color.r > 240 and color.g > 190 and color.b < 110
+    })
+  })
+}
+
+fn follow_hint(tab: BrowserTab) {
+  tab.click("Hint")
+  if outlook(tab).starts_with("Let everything drift.") { return tab.click("Drift") }
+  id = ringed_gap(tab) else panic("no ring is drawn")
+  player.click_at(tab, layout.along_gap(player.chart_of(tab).gutter, id, 0.5))
+}
+
+test "F flips a wide screen, where the gold rings lead home in par" {
+  set_time_limit(180s)
+  tab = open_at("shower-17", 1280, 800)
+  tab.press("f")
+  expect boat_end(tab) == :right and child_end(tab) == :left and switch_is_on(tab)
+  tab.click("Hint")
+  expect outlook(tab).ends_with(" You can finish in 3 moves.")
+  while tab.is_enabled("Hint") { follow_hint(tab) }
+  expect wait_for_ending(tab) == "Safe home! 3 twig moves. It can't be done in fewer."
+  expect tab.is_visible(role(:img, "3 of 3 stars"))
+}
+
+test "a flip keeps the moves, the hint and the steps to undo, and isn't one itself" {
+  set_time_limit(180s)
+  tab = open_at("downpour-500", 1280, 800)
+  follow_hint(tab)
+  tab.click("Hint")
+  (advice, ringed) = (outlook(tab), ringed_gap(tab))
+  expect advice.ends_with(" You can finish in 3 more moves, 4 in all.") and ringed is not none
+
+  tab.press("f")
+  expect moves(tab) == "1" and outlook(tab) == advice and ringed_gap(tab) == ringed
+  tab.click("Undo")
+  expect moves(tab) == "0" and tab.is_disabled("Undo") and boat_end(tab) == :right
+  tab.press("f")
+  expect boat_end(tab) == :left and tab.is_disabled("Undo")
+}
+
+// Looks for the twig's brown right across a gap.
+fn holds_twig_over(tab: BrowserTab, middle: Point) -> Bool {
+  wait(500ms)
+  (gutter, camera) = (player.chart_of(tab).gutter, player.camera_of(tab))
+  twig = passage.twig_pose(gutter, layout.gap_near(gutter, middle))
+  [-30.0, 0.0, 25.0].all(along => {
+    at = camera.part_to_canvas(twig.at, twig.angle, Point(along, 0.0))
+    color = tab.color_at(css("canvas"), at.x, at.y)
+    color.r > color.b + 60
+  })
+}
+
+test "flipped on a phone, Down aims down the screen, and F ends the preview" {
+  set_time_limit(180s)
+  tab = open_at("home-by-lamplight", 390, 700)
+  Chart { gutter, start } = player.chart_of(tab)
+  tab.press("f")
+  expect layout.junction_point(gutter, start.boat) == layout.corner(0, 0)
+  var last_y = pixel(tab, layout.corner(0, 0)).y
+  for middle in [gap(0, 0, :right), gap(1, 1, :left), gap(2, 0, :right)] {
+    tab.press("down")
+    expect holds_twig_over(tab, middle) and pixel(tab, middle).y > last_y
+    last_y = pixel(tab, middle).y
+  }
+
+  tab.press("f")
+  expect outlook(tab) == narration.outlook(gutter, start) and moves(tab) == "0"
+  expect not holds_twig_over(tab, gap(2, 0, :right))
+  tab.press("f")
+  tab.resize(1280, 800)
+  expect boat_end(tab) == :right and child_end(tab) == :left
+}
+
+test "flipped, a tap aims at the gap that's drawn under it" {
+  set_time_limit(180s)
+  tab = open_at("home-by-lamplight", 390, 700)
+  Chart { gutter, start } = player.chart_of(tab)
+  tab.press("f")
+  for id in gutter.gap_ids() {
+    tap(tab, layout.along_gap(gutter, id, 0.5))
+    expect outlook(tab) == narration.preview(gutter, start, id) + " Tap again to drop it."
+    expect holds_twig_over(tab, layout.along_gap(gutter, id, 0.5))
+  }
+}
+
+test "a flip shows at once while the boat sails home, and the result is the same" {
+  set_time_limit(120s)
+  tab = open_at("after-the-storm", 1280, 800)
+  tab.set_frame_rate(10)
+  player.click_at(tab, gap(1, 1, :left))
+  wait(1s)
+  tab.press("f")
+  wait(200ms)
+  expect child_end(tab) == :left and tab.count(css(".ending")) == 0
+  expect wait_for_ending(tab) == "Safe home! 1 twig move. It can't be done in fewer."
+
+  tab.press("f")
+  expect wait_for_ending(tab) == "Safe home! 1 twig move. It can't be done in fewer."
+  expect tab.stored(:local, "logbook") == `{"fewest_moves":{"After the Storm":1}}`
+  expect not switch_is_on(tab)
 }

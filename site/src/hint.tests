@@ -78,6 +78,17 @@ test "a hint that takes several frames still arrives" with Pace = SlowPace {} {
   expect slow_hint(tab).ends_with(" You can finish in 4 moves.")
 }
 
+test "flipping the view doesn't stop the search for a hint" with Pace = SlowPace {} {
+  set_time_limit(120s)
+  tab = open_game()
+  open_level(tab, 12)
+  tab.click("Hint")
+  tab.press("f")
+  expect outlook(tab) == watching
+  expect test_tabs.becomes_true(60s, () => outlook(tab) != watching)
+  expect outlook(tab).ends_with(" You can finish in 4 moves.")
+}
+
 test "no hint appears if the player drifts during the search" with Pace = SlowPace {} {
   set_time_limit(120s)
   tab = open_game()
