@@ -9,7 +9,6 @@ import ./figures
 import ./layout
 import ./markings
 import ./passage { Passage, twig_pose }
-import ./point { Point }
 import ./street
 import ./water { Stream }
 import ./weather
