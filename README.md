@@ -49,6 +49,9 @@ stay upright, and the pointer and the arrows go by what's drawn. These must alwa
 - The twig lands in the gap that the player pointed at.
 - Figures keep clear in the flipped view as they do in the other.
 
+The child stands a little further on, or further down, where the umbrella would otherwise hide the
+boat or be cut off, and on a wide screen turns to face the boat.
+
 A flip takes effect at once, even while the boat is moving, and ends any preview. It's no move, and
 no step for Undo. The switch starts off, and the browser keeps it for every gutter and every tab.
 It's no part of a link, and the small pictures in Gutters don't follow it. Like D, F does nothing
@@ -160,7 +163,12 @@ and forecasting are also proved to end, and never to panic, on a scene that fits
 - However many frames it lasts, a search that isn't stopped ends with a hint or with word that
   there's no way home, unless the player has moved on.
 
-The four about what the page records and offers rest on Stet's experimental model of a page.
+**A flip** that's made in this tab ends any preview. It takes no turn, undoes none, restarts
+nothing, asks for no hint and records no result. That the switch and F do only that, and that the
+rest of the page then leaves the voyage and the hint alone, is only tested.
+
+That one, and the four about what the page records and offers, rest on Stet's experimental model of
+a page.
 
 ## What's checked as it runs
 
@@ -196,8 +204,13 @@ keep it true.
   that lift the twig out of a gap, and slow/every_preview.sh checks them all for what's covered.
   Both take the twelve, and a sample of 60 dealt gutters, which is every 25th. All 1,500 passed the
   whole check when their seeds were picked.
-- That the pointer and the picture agree on a canvas of any shape, and that a preview's words fit on
-  seven sizes of screen.
+- The flipped view. The twelve's figures get the same checks there. In the 60 dealt gutters, each
+  figure is on the same spot of the street as in the usual view. In all 1,512, on six sizes of
+  canvas, the boat and the child are wholly in view, and the child doesn't hide the boat. On the
+  page, a flip leaves the voyage, Undo, a hint, the search for one and the result as they were, and
+  lasts through a reload.
+- That the pointer, the arrows and the picture agree on a canvas of any shape, flipped or not, and
+  that a preview's words fit on seven sizes of screen.
 - Which sounds a turn makes. Nobody has listened to them.
 
 ## The code
@@ -206,7 +219,8 @@ site/src/rules/ has the rules and the levels, with no vars or views. Start at fo
 flow.stet and drift.stet. search_proof.stet has the lemmas for the hints' search. deal.stet
 deals a gutter, and scripts/find_seeds.sh picked its seed, by the standards in seed_finder.tests.
 site/src/picture/ draws the canvas, from painter.stet, and labels.stet places its figures. The files
-beside them have the state (session.stet), the address (link.stet) and the views (app.stet).
+beside them have the state (session.stet), the address (link.stet), which way round the view is
+(flip.stet) and the views (app.stet).
 
 It uses Stet's look, icons, dialog, toasts, shortcuts and undo. The card at the end of a voyage
 isn't a dialog, since that's modal, and would dim the child and shut off Undo.
