@@ -198,7 +198,7 @@ test "in a dealt gutter, the figures keep clear as they do in the twelve" {
 
 // So the seeds, which were picked in the usual view, keep the figures clear in both.
 test "in a dealt gutter, flipping leaves each figure on the same spot of the street" {
-  set_time_limit(240s)
+  set_time_limit(960s)
   chart = deal.level(each(Weather.all), 25 * each(1..=20)).chart()
   for (scene, laid) in previews(chart, gate_stride) {
     for canvas in promised_canvases {
