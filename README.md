@@ -115,7 +115,11 @@ Where it's silent, this page decides:
 These hold for any gutter, twig and leaves, in calls that return. Working out the water, drifting
 and forecasting are also proved to end, and never to panic, on a scene that fits its gutter.
 
-**The water,** as the page gets it from `Scene.water`:
+The proofs stop short of the screen. That the figures, the dashed line, the gold ring and the words
+show these answers, and that the twig lands where the player pointed, is only tested. The rules that
+are marked † rest on Stet's experimental model of a page.
+
+**The water:**
 
 - What arrives at a junction is its rain, plus what the junctions upstream send it. That equals
   what leaves it or spills.
@@ -126,8 +130,8 @@ and forecasting are also proved to end, and never to panic, on a scene that fits
 - The flow against a dam is what its gap would carry if that dam alone were gone, with a holding dam
   beside it closing its gap as the twig would. The dam bursts just when that exceeds its leaves.
   Where either of two could burst, it's the one with fewer leaves, or the left on a tie.
-- A dam that bursts carries more water than it has leaves. Water never spills past a holding dam
-  that the spill alone, up to its gap's room, would burst. A gap with the twig in it has no room.
+- A dam that bursts carries more water than it has leaves. No dam holds while enough water to burst
+  it spills past, counting only as much as its gap could carry. A gap with the twig carries none.
 
 **A turn:**
 
@@ -141,34 +145,37 @@ and forecasting are also proved to end, and never to panic, on a scene that fits
 
 - The forecast is just what drifting does, until the boat leaves the gutter or nothing moves. The
   boat's fate is where it is then, and drifting never changes that.
-- The page records a voyage only if its fate is home, and in such a position takes no turn but a
-  drift.
-- It records only the voyage that's on the board, for the gutter that's being played. No two of the
-  1,512 gutters have the same name, which is what results are kept under.
-- Entering a result keeps the better of the old and the new, and leaves other levels' alone. Given
-  the moves and the par, the stars are as above.
+- † Once the way home is clear, the twig can't be dropped again, short of Undo or Restart.
+- † The page records a win only when the way home is clear, and only for the voyage that's on the
+  board and the gutter that's being played. That every win does get saved, with the right moves and
+  under the right name, is only tested.
+- No two of the 1,512 gutters have the same name, which is what results are kept under.
+- A new result never replaces a better one, or changes another gutter's. A better one is kept.
+- Par earns three stars, one move more earns two, and any more earn one. That each gutter's par
+  really is its fewest moves is only tested.
 
 **Choosing a gutter:**
 
 - A field's text is read as a number just when it's digits for 1 to 500, apart from spaces round it.
-- The first number that isn't home has no result, and all below it have one. If there's no such
-  number, all 500 have one.
-- Looking up the name in a link never gives a gutter that has another.
+- The search for a weather's first unfinished gutter finds the lowest number that has no result. It
+  finds none only if all 500 have one.
+- If a link's name is recognized, the gutter that's found has that name. That good links are
+  recognized, and that no two gutters share one, is only tested.
 
 **Hints,** from any position:
 
 - A hint's plan brings the boat home, and no way home drops the twig fewer times.
 - If the search says that there's no way home, there is none.
-- A hint is right for the position on the board at the moment when it's offered.
-- However many frames it lasts, a search that isn't stopped ends with a hint or with word that
-  there's no way home, unless the player has moved on.
+- † A hint is right for the position on the board at the moment when it's offered. That it goes when
+  the position changes is only tested.
+- † A search never gives up without an answer, however slow the device, unless the player has moved
+  on. That it does finish, and that nothing else on the page stops it, is only tested.
 
-**A flip** that's made in this tab ends any preview. It takes no turn, undoes none, restarts
-nothing, asks for no hint and records no result. That the switch and F do only that, and that the
-rest of the page then leaves the voyage and the hint alone, is only tested.
+**A flip:**
 
-That one, and the four about what the page records and offers, rest on Stet's experimental model of
-a page.
+- † Flipping ends this tab's preview. It takes no turn, undoes none, restarts nothing, asks for no
+  hint and records no result. That the view does turn, and that the voyage and the hint are the same
+  afterwards, is only tested.
 
 ## What's checked as it runs
 
@@ -193,7 +200,7 @@ keep it true.
 - The page: that a won boat does sail on, that its result reaches the browser's storage with the
   right moves and under the right name, that a hint goes when the position changes, Undo, and
   choosing the gutter that you're in. On a pretend slow device, a hint arrives after several frames,
-  and none does if the player drifts meanwhile. The claim above doesn't say who stops a search.
+  and none does if the player drifts meanwhile.
 - What the page shows. Tests play all twelve levels by mouse and the first by touch and by keys, and
   read back the words, scores and saved results. On the canvas they check pixels for the boat, its
   course, the water, the strongest branch and the hint. The figures there are checked before they're
