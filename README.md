@@ -9,7 +9,7 @@ It's written in Stet, whose pages are experimental. It has only been tried in Ch
 
     stet run --watch                  # serves the page, and prints its address
     stet prove --thorough
-    stet test --thorough --scripts    # the page's tests need Chromium
+    stet test --thorough --scripts    # the page's tests need Chromium, and the scripts Python
     slow/every_preview.sh             # run this after changing the picture or a level
 
 ## Playing
@@ -37,6 +37,9 @@ In a window of 390 by 700 or 1280 by 800, no figure covers another, a dam's leav
 twig. On any screen the whole gutter is in view, and figures stay about 15 pixels tall or more. To
 make room for them, a long gutter's lanes spread across a small screen. Where there's still too
 little, each figure takes the spot where it hides the least.
+
+If the browser resets its graphics, the whole picture is back as soon as the browser allows, which in
+Chromium is half a second. The voyage, its Undo steps and any hint stay as they were.
 
 ## Flipping the view
 
@@ -218,6 +221,8 @@ keep it true.
   lasts through a reload.
 - That the pointer, the arrows and the picture agree on a canvas of any shape, flipped or not, and
   that a preview's words fit on seven sizes of screen.
+- That the picture comes back after a graphics reset. Scripts crash Chromium's GPU process, also
+  while the player drifts, flips, resizes or changes gutter, and wipe each canvas by itself.
 - Which sounds a turn makes. Nobody has listened to them.
 
 ## The code

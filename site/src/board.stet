@@ -20,6 +20,9 @@ pub table Device | prompt: Str {
 pub var device = Device.mouse
 var pressed: GapId? = none
 
+// A browser that resets its graphics gives each canvas back blank, and with a new pen's settings.
+var is_wiped = false
+
 // The picture, the pointer and the arrows all use this. If they measured the canvas separately,
 // they could disagree on which way the water runs.
 fn current_camera() -> Camera {
@@ -28,13 +31,19 @@ fn current_camera() -> Camera {
 }
 
 fn paint_frames(canvas: HTMLCanvasElement) {
+  layer = document.create_element("canvas")
+  for surface in [canvas, layer] { surface.on_contextrestored(_ => @is_wiped = true) }
+
   var painter: Painter? = none
   var last_frame = await Window.next_frame()
   loop {
     now = await Window.next_frame()
     pixel_ratio = min(window.device_pixel_ratio, 2.0)
     setup = Setup { gutter: session.chart.gutter, camera: current_camera(), pixel_ratio }
-    if painter?.setup != setup { painter = Painter.start(canvas, setup) }
+    if painter?.setup != setup { painter = Painter.start(canvas, layer, setup) }
+    if @is_wiped and painter is some(ready) { ready.prime() }
+    @is_wiped = false
+
     is_calm = Window.matches_media("(prefers-reduced-motion: reduce)")
     frame = Frame { passage: session.passage, aim: session.aim, hint: hint.gap, is_calm }
     if edit painter is some(ready) { ready.paint(frame, (now - last_frame) / 1000.0) }

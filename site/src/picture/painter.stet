@@ -33,33 +33,42 @@ pub type Painter {
   pub readonly setup: Setup,
   brush: Brush,
   // The street takes thousands of strokes, so it's painted once and copied to each frame.
-  street: HTMLCanvasElement,
+  street_brush: Brush,
   streams: List<Stream>,
 }
 
-// Returns none if the canvas has no size, or can't be drawn on.
-pub fn Painter.start(canvas: HTMLCanvasElement, setup: Setup) -> Painter? {
+// `layer` is a spare canvas, to keep the street on. Returns none if the canvas has no size, or
+// can't be drawn on.
+pub fn Painter.start(
+  canvas: HTMLCanvasElement,
+  layer: HTMLCanvasElement,
+  setup: Setup,
+) -> Painter? {
   camera = setup.camera
-  width = try (camera.size.x * setup.pixel_ratio).round().to_int(low: 1)
-  height = try (camera.size.y * setup.pixel_ratio).round().to_int(low: 1)
-  canvas.width = width
-  canvas.height = height
+  for surface in [canvas, layer] {
+    surface.width = try (camera.size.x * setup.pixel_ratio).round().to_int(low: 1)
+    surface.height = try (camera.size.y * setup.pixel_ratio).round().to_int(low: 1)
+  }
 
-  layer = document.create_element("canvas")
-  layer.width = width
-  layer.height = height
-  street_brush = Brush { pen: try layer.get_context("2d"), camera }
-  street_brush.look_at_street(setup.pixel_ratio)
-  street.draw(street_brush, setup.gutter)
-
-  brush = Brush { pen: try canvas.get_context("2d"), camera }
-  brush.look_at_street(setup.pixel_ratio)
-  Painter {
+  painter = Painter {
     setup,
-    brush,
-    street: layer,
+    brush: Brush { pen: try canvas.get_context("2d"), camera },
+    street_brush: Brush { pen: try layer.get_context("2d"), camera },
     streams: setup.gutter.gap_ids().map(gap => Stream { gap }),
   }
+
+  painter.prime()
+  painter
+}
+
+// Gives the two canvases all that they have to keep between frames, whatever is on them now.
+pub fn Painter.prime(self) {
+  @brush.look_at_street(@setup.pixel_ratio)
+  layer = @street_brush.pen.canvas
+  @street_brush.pen.reset_transform()
+  @street_brush.pen.clear_rect(0, 0, layer.width, layer.height)
+  @street_brush.look_at_street(@setup.pixel_ratio)
+  street.draw(@street_brush, @setup.gutter)
 }
 
 // `elapsed` is the seconds since the last frame.
@@ -94,7 +103,7 @@ pub fn Painter.paint(edit self, frame: Frame, elapsed: F64) {
 fn Painter.lay_street(self) {
   @brush.pen.save()
   @brush.pen.reset_transform()
-  @brush.pen.draw_image(@street, 0, 0)
+  @brush.pen.draw_image(@street_brush.pen.canvas, 0, 0)
   @brush.pen.restore()
 }
 
