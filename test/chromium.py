@@ -149,7 +149,15 @@ class Tab:
         for step in ["keyDown", "keyUp"]:
             self.ask("Input.dispatchKeyEvent", type=step, key=key)
 
-    def click(self, at):
+    def hover(self, at, pointer="mouse"):
+        self.ask("Input.dispatchMouseEvent", type="mouseMoved", x=at[0], y=at[1], pointerType=pointer)
+
+    def click(self, at, pointer="mouse", count=1):
+        """`pointer` is "mouse", "pen" or "touch", and `count` is 2 for a quick second click."""
+        if pointer == "touch":
+            self.ask("Input.dispatchTouchEvent", type="touchStart", touchPoints=[dict(zip("xy", at))])
+            self.ask("Input.dispatchTouchEvent", type="touchEnd", touchPoints=[])
+            return
         for step in ["mousePressed", "mouseReleased"]:
-            self.ask("Input.dispatchMouseEvent",
-                     type=step, x=at[0], y=at[1], button="left", clickCount=1)
+            self.ask("Input.dispatchMouseEvent", type=step, x=at[0], y=at[1], button="left",
+                     clickCount=count, pointerType=pointer)
