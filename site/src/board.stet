@@ -56,6 +56,8 @@ fn gap_under(event: PointerEvent) -> GapId? {
 }
 
 fn hover(event: PointerEvent) {
+  claim if event.touch or event.pen { session.aim == old session.aim and @device == old @device }
+
   if event.touch { return }
   @device = :mouse
   session.aim_at(gap_under(event))
@@ -74,6 +76,10 @@ fn ignore_double_click(event: PointerEvent) {
 
 // Sliding off a gap before letting go calls the move off.
 fn release(event: PointerEvent) {
+  // A finger or a stylus takes no turn, unless the gap that it pressed is being tried by a tap.
+  spec is_second_tap = old @device == :finger and old session.aim == old @pressed
+  claim if (event.touch or event.pen) and not is_second_tap { session.voyage == old session.voyage }
+
   gap = gap_under(event)
   if @pressed.take() != gap { return }
   is_first_tap = @device == :finger and gap != session.aim
