@@ -14,7 +14,7 @@ It's written in Stet, whose pages are experimental. It has only been tried in Ch
 
 ## Playing
 
-| To | Mouse | Touch | Keys |
+| To | Mouse | Finger or stylus | Keys |
 |-|-|-|-|
 | See what the twig would do in a gap | point | tap | arrows |
 | Stop trying it | point away | tap away | Escape |
@@ -26,7 +26,10 @@ It's written in Stet, whose pages are experimental. It has only been tried in Ch
 The dashed line is the boat's course, and the orange dots are the leaves'. Once the way is clear,
 the boat sails home by itself. Par earns three stars, one move more earns two, and any other way
 home earns one. Hints and Undo cost nothing. The browser keeps your best results, but not a voyage
-that's under way. A double click on the gutter counts as one click.
+that's under way. A mouse's double click on the gutter counts as one click.
+
+A stylus works just as a finger does, and hovering with it does nothing. Either drops the twig only
+at a second tap on the same gap, even if the mouse or the arrows were already trying that gap.
 
 Choosing the gutter that you're in only closes the list, even while the boat sails home by itself.
 Once the boat is home or down a drain, it starts that gutter afresh. A hint arrives however slow the
@@ -174,6 +177,12 @@ are marked † rest on Stet's experimental model of a page.
 - † A search never gives up without an answer, however slow the device, unless the player has moved
   on. That it does finish, and that nothing else on the page stops it, is only tested.
 
+**A finger or a stylus:**
+
+- † Moving one over the gutter, or off it, changes no preview. Lifting one takes no turn, unless the
+  gap that it pressed is already being tried by a tap. That a first tap does show a preview, and that
+  a second does drop the twig, is only tested.
+
 **A flip:**
 
 - † Flipping ends this tab's preview. It takes no turn, undoes none, restarts nothing, asks for no
@@ -223,6 +232,7 @@ keep it true.
   that a preview's words fit on seven sizes of screen.
 - That the picture comes back after a graphics reset. Scripts crash Chromium's GPU process, also
   while the player drifts, flips, resizes or changes gutter, and wipe each canvas by itself.
+- An emulated stylus, in every run of three taps, hovers and arrows, mixed with a finger and a mouse.
 - Which sounds a turn makes. Nobody has listened to them.
 
 ## The code

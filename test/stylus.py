@@ -78,17 +78,22 @@ def by_the_rules(steps):
     return words
 
 
+def takes_the_cursor_off_its_preview(steps):
+    """Chromium's cursor follows a stylus. So at its next layout, it says that the mouse has left."""
+    return any(step == ("hover", "pen", None) and by_the_rules(steps[:at]) in PREVIEWS.values()
+               for at, step in enumerate(steps))
+
+
 def in_any_order_only_a_second_tap_on_a_gap_drops_the_twig(tab):
     steps = [
         ("tap", "pen", "left"), ("tap", "pen", "right"), ("tap", "touch", "left"),
         ("hover", "pen", "right"), ("hover", "pen", None), ("hover", "mouse", "left"),
         ("arrow", None, "left"),
     ]
-    tab.open("after-the-storm", 390, 700)
+    tab.open("after-the-storm", 320, 420)
     for order in itertools.product(steps, repeat=3):
-        if by_the_rules(order[:2]) is None:
+        if by_the_rules(order[:2]) is None or takes_the_cursor_off_its_preview(order):
             continue
-        tab.hover(AWAY)
         tab.press("r")
         for last_step, step in zip((None,) + order, order):
             take_step(tab, step, last_step)

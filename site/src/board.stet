@@ -10,15 +10,22 @@ import ./picture/point { Point }
 import ./rules/gutter { GapId }
 import ./session
 
-// A mouse aims by hovering. The others can't, so they need a second step to drop the twig.
+// A mouse aims by hovering. The others don't, so they need a second step to drop the twig. A stylus
+// counts as a finger, even one that can hover.
 pub table Device | prompt: Str {
   mouse          | ""
   finger         | " Tap again to drop it."
   keyboard       | " Enter drops it."
 }
 
+fn device_of(event: PointerEvent) -> Device {
+  if event.touch or event.pen { :finger } else { :mouse }
+}
+
+// What last aimed the twig.
 pub var device = Device.mouse
 var pressed: GapId? = none
+var pressed_by = Device.mouse
 
 // A browser that resets its graphics gives each canvas back blank, and with a new pen's settings.
 var is_wiped = false
@@ -58,20 +65,29 @@ fn gap_under(event: PointerEvent) -> GapId? {
 fn hover(event: PointerEvent) {
   claim if event.touch or event.pen { session.aim == old session.aim and @device == old @device }
 
-  if event.touch { return }
+  if device_of(event) != :mouse { return }
   @device = :mouse
   session.aim_at(gap_under(event))
 }
 
+// After a stylus has gone, Chromium may say that a mouse has too. So this ends only a mouse's
+// preview.
+fn leave(event: PointerEvent) {
+  claim if event.touch or event.pen or @device == :finger { session.aim == old session.aim }
+
+  if device_of(event) == :mouse and @device == :mouse { session.aim_at(none) }
+}
+
 fn press(event: PointerEvent) {
-  @device = if event.touch { :finger } else { :mouse }
+  @pressed_by = device_of(event)
   @pressed = if event.button == 0 { gap_under(event) } else { none }
 }
 
 // The first click of two may have taken a turn already, or taken away a button that lay over the
-// gutter. Only a mousedown counts clicks, and it comes just after the pointerdown.
+// gutter. Only a mousedown counts clicks, and it comes just after the pointerdown. A stylus
+// sends one too, but its second tap is meant, however quick.
 fn ignore_double_click(event: PointerEvent) {
-  if event.click_count > 1 { @pressed = none }
+  if @pressed_by == :mouse and event.click_count > 1 { @pressed = none }
 }
 
 // Sliding off a gap before letting go calls the move off.
@@ -82,9 +98,10 @@ fn release(event: PointerEvent) {
 
   gap = gap_under(event)
   if @pressed.take() != gap { return }
-  is_first_tap = @device == :finger and gap != session.aim
+  is_tapped = @device == :finger and gap == session.aim
+  @device = device_of(event)
   session.aim_at(gap)
-  if not is_first_tap { drop_twig() }
+  if @device == :mouse or is_tapped { drop_twig() }
 }
 
 fn drop_twig() {
@@ -114,7 +131,7 @@ pub view Board() {
     on.pointerdown={press(event)}
     on.mousedown={ignore_double_click(event)}
     on.pointermove={hover(event)}
-    on.pointerleave={if not event.touch { session.aim_at(none) }}
+    on.pointerleave={leave(event)}
     on.pointerup={release(event)}
     on.keydown.enter={if not event.repeat { drop_twig() }}
     on.blur={if @device == :keyboard { session.aim_at(none) }}
