@@ -95,9 +95,9 @@ class Tab:
             assert time.monotonic() < deadline, f"never true: {condition}"
             time.sleep(0.05)
 
-    def resize(self, width, height):
+    def resize(self, width, height, pixel_ratio=1):
         self.ask("Emulation.setDeviceMetricsOverride",
-                 width=width, height=height, deviceScaleFactor=1, mobile=False)
+                 width=width, height=height, deviceScaleFactor=pixel_ratio, mobile=False)
 
     def open(self, slug, width, height, is_flipped=False, has_touch=False):
         """Opens a gutter with nothing saved, and with less motion, so that the picture is still."""
@@ -132,7 +132,7 @@ class Tab:
             const board = document.querySelector('canvas'), box = board.getBoundingClientRect()
             const at = board.getContext('2d').getTransform()
                 .transformPoint({{ x: {100 * column}, y: {74 * lane} }});
-            [box.x + at.x, box.y + at.y]
+            [box.x + at.x / devicePixelRatio, box.y + at.y / devicePixelRatio]
         }}""")
 
     def gap(self, column, lane, side):
