@@ -1,6 +1,11 @@
 #!/usr/bin/env -S python3 -B
 """Only the window's shape and the flip decide which way the water runs, at any size of text."""
+import random
+
 from chromium import expect, launch
+
+GUTTERS = ["after-the-storm", "breaking-point", "a-light-touch", "home-by-lamplight", "drizzle-1"]
+FONTS = [9, 16, 20, 24, 32, 72]
 
 
 def direction(tab):
@@ -8,6 +13,14 @@ def direction(tab):
     if abs(later_y - y) > abs(later_x - x):
         return "down" if later_y > y else "up"
     return "right" if later_x > x else "left"
+
+
+def shows_whole_canvas(tab):
+    return tab.run("""{
+        const box = document.querySelector('canvas').getBoundingClientRect()
+        const { clientWidth, clientHeight } = document.documentElement
+        box.top >= 0 && box.bottom <= clientHeight && box.left >= 0 && box.right <= clientWidth
+    }""")
 
 
 def set_font(tab, pixels):
@@ -71,7 +84,26 @@ def flipped_the_water_and_the_down_key_run_down(tab):
         assert rows[0] + 0.03 < rows[1] < rows[2] - 0.03, f"in {slug}, the twig was held at {rows}"
 
 
+def in_any_window(tab):
+    draw = random.Random(1)
+    for font in FONTS:
+        for is_flipped in [False, True]:
+            slug = draw.choice(GUTTERS)
+            set_font(tab, font)
+            tab.open(slug, 600, 600, is_flipped, has_touch=draw.random() < 0.5)
+            windows = [(600, 601), (600, 600), (601, 600), (320, 568), (375, 553), (568, 320)]
+            windows += [(draw.randint(280, 900), draw.randint(280, 900)) for _ in range(6)]
+            for width, height in windows:
+                tab.resize(width, height)
+                tab.frames(2)
+                case = (slug, font, width, height)
+                ways = ["up", "down"] if height > width else ["right", "left"]
+                expect((case, direction(tab)), (case, ways[is_flipped]))
+                assert height <= width or shows_whole_canvas(tab), f"some is out of view in {case}"
+
+
 with launch() as tab:
     on_a_short_phone_the_water_runs_up_or_down(tab)
     in_a_wide_or_square_window_it_runs_across(tab)
     flipped_the_water_and_the_down_key_run_down(tab)
+    in_any_window(tab)
