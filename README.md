@@ -46,17 +46,22 @@ Chromium is half a second. The voyage, its Undo steps and any hint stay as they 
 
 ## Flipping the view
 
-The water runs up a tall screen, and from left to right on a wide one. "Flip the view" turns the
-gutter half round, at the same size, so that it runs down, or from right to left. It isn't a mirror
-image, so the curb changes sides and stays on the boat's left. The boat, the child and the figures
-stay upright, and the pointer and the arrows go by what's drawn. These must always hold:
+A tall screen is a window that's taller than it's wide, and any other counts as wide. The water runs
+up a tall screen, and from left to right on a wide one. "Flip the view" turns the gutter half round,
+at the same size, so that it runs down, or from right to left. It isn't a mirror image, so the curb
+changes sides and stays on the boat's left. The boat, the child and the figures stay upright, and
+the pointer and the arrows go by what's drawn. These must always hold:
 
+- Only the window's shape and the flip decide which way the water runs.
 - Flipping never changes a voyage, a hint or a result.
 - The twig lands in the gap that the player pointed at.
 - Figures keep clear in the flipped view as they do in the other.
 
 The child stands a little further on, or further down, where the umbrella would otherwise hide the
 boat or be cut off, and on a wide screen turns to face the boat.
+
+On a short phone, or with large text, the gutter is drawn smaller and never turned. If the words
+above it would take more than 45% of a tall screen, they scroll, so that it stays in view.
 
 A flip takes effect at once, even while the boat is moving, and ends any preview. It's no move, and
 no step for Undo. The switch starts off, and the browser keeps it for every gutter and every tab.
@@ -232,6 +237,8 @@ keep it true.
   that a preview's words fit on seven sizes of screen.
 - That the picture comes back after a graphics reset. Scripts crash Chromium's GPU process, also
   while the player drifts, flips, resizes or changes gutter, and wipe each canvas by itself.
+- Which way the water runs, in 144 windows with fonts from 9 to 72 pixels, and that a tall one has
+  the whole canvas in view.
 - An emulated stylus, in every run of three taps, hovers and arrows, mixed with a finger and a mouse.
 - Which sounds a turn makes. Nobody has listened to them.
 

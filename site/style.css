@@ -363,6 +363,12 @@ dialog header button {
   }
 }
 
+/* However large the text, a tall window has the whole gutter in view. */
+@media (orientation: portrait) {
+  .game { grid-template-rows: max-content minmax(min(12rem, 45dvh), 1fr) auto; }
+  .game > header { max-height: 45dvh; overflow-y: auto; }
+}
+
 @media (max-height: 30rem) {
   .game > header,
   .game > footer {

@@ -3,7 +3,7 @@ import browser
 import page
 import ./flip
 import ./hint
-import ./picture/camera { Camera }
+import ./picture/camera { Camera, Screen }
 import ./picture/layout
 import ./picture/painter { Frame, Painter, Setup }
 import ./picture/point { Point }
@@ -31,10 +31,14 @@ var pressed_by = Device.mouse
 var is_wiped = false
 
 // The picture, the pointer and the arrows all use this. If they measured the canvas separately,
-// they could disagree on which way the water runs.
+// they could disagree on where a gap is.
 fn current_camera() -> Camera {
   box = page.rect("#board") else panic("the canvas is always there")
-  Camera(session.chart.gutter, Point(box.width, box.height), is_flipped: flip.is_on)
+
+  // CSS calls a square window "portrait", so this can't ask for the orientation.
+  is_tall = not Window.matches_media("(min-aspect-ratio: 1/1)")
+  screen = Screen { canvas: Point(box.width, box.height), is_tall }
+  Camera(session.chart.gutter, screen, is_flipped: flip.is_on)
 }
 
 fn paint_frames(canvas: HTMLCanvasElement) {

@@ -118,7 +118,7 @@ test "the pointer, the arrows and the picture agree, whatever the canvas's shape
   (width, is_flipped) = (each(360, 600, 800, 1100), each(false, true))
   if is_flipped { tab.press("f") }
   (tall_key, wide_key) = if is_flipped { ("right", "down") } else { ("left", "up") }
-  for extra in [-150, -1, 0, 1, 150] {
+  for extra in [-250, -150, -100, -1, 0, 1, 150] {
     square_off(tab, width, extra)
     player.point_at(tab, gap(1, 1, :left))
     wait(1s)
@@ -126,8 +126,7 @@ test "the pointer, the arrows and the picture agree, whatever the canvas's shape
     expect player.shows_boat(tab, 0, 2)
 
     player.point_at(tab, gap(1, 1, :right))
-    box = tab.bounding_box(css("canvas"))
-    tab.press(if box.height > box.width { tall_key } else { wide_key })
+    tab.press(if player.is_tall(tab) { tall_key } else { wide_key })
     expect outlook(tab) == "With the twig here, the boat is home in 4 turns. Enter drops it."
   }
 }
@@ -206,8 +205,9 @@ fn tap_wordiest_gap(tab: BrowserTab, level: Level) {
   // In a test, `bounding_box` may wrap the text on a small screen differently from the page itself.
   // So this goes by the size that the page painted.
   wait(500ms)
-  size = Point(canvas_number(tab, "width"), canvas_number(tab, "height"))
-  at = player.pixel_for(Camera(chart.gutter, size), layout.along_gap(chart.gutter, id, 0.5))
+  canvas = Point(canvas_number(tab, "width"), canvas_number(tab, "height"))
+  screen = Screen { canvas, is_tall: player.is_tall(tab) }
+  at = player.pixel_for(Camera(chart.gutter, screen), layout.along_gap(chart.gutter, id, 0.5))
   tab.finger_down(css("canvas"), at.x, at.y)
   tab.finger_up()
 }

@@ -36,7 +36,7 @@ fn click_switch(tab: BrowserTab) {
 // The end of the canvas that a pixel is within a quarter of.
 fn end_near(tab: BrowserTab, at: Point) -> Edge? {
   size = player.camera_of(tab).size
-  is_tall = size.y > size.x
+  is_tall = player.is_tall(tab)
   part = if is_tall { at.y / size.y } else { at.x / size.x }
   if part < 0.25 {
     return if is_tall { :top } else { :left }

@@ -1,6 +1,6 @@
 // What a player does and sees, for the page's tests.
 import test_tabs { BrowserTab, TestColor, css, open_tab, wait }
-import ./picture/camera { Camera }
+import ./picture/camera { Camera, Screen }
 import ./picture/layout
 import ./picture/point { Point }
 import ./rules/drift { Scene }
@@ -51,10 +51,17 @@ pub fn chart_of(tab: BrowserTab) -> Chart {
   (level_id.from_slug(slug) else panic("the address names no gutter")).level().chart()
 }
 
+// The game fills the window.
+pub fn is_tall(tab: BrowserTab) -> Bool {
+  window = tab.bounding_box(css(".game"))
+  window.height > window.width
+}
+
 pub fn camera_of(tab: BrowserTab) -> Camera {
   box = tab.bounding_box(css("canvas"))
+  screen = Screen { canvas: Point(box.width, box.height), is_tall: is_tall(tab) }
   is_flipped = tab.stored(:local, "flipped") == "true"
-  Camera(chart_of(tab).gutter, Point(box.width, box.height), is_flipped: is_flipped)
+  Camera(chart_of(tab).gutter, screen, is_flipped: is_flipped)
 }
 
 // Where a point of the street is on the canvas.
@@ -63,8 +70,7 @@ pub fn pixel(tab: BrowserTab, point: Point) -> Point { pixel_for(camera_of(tab),
 pub fn pixel_for(camera: Camera, point: Point) -> Point {
   offset =
     Point(point.x - camera.center.x, (point.y - camera.center.y) * camera.stretch) * camera.scale
-  usual = camera.size / 2.0
-    + (if camera.size.y > camera.size.x { Point(offset.y, -offset.x) } else { offset })
+  usual = camera.size / 2.0 + (if camera.is_turned { Point(offset.y, -offset.x) } else { offset })
   if camera.is_flipped { camera.size - usual } else { usual }
 }
 

@@ -1,4 +1,4 @@
-// Fits the street to the canvas. On a tall canvas the water runs up and not down, so that the
+// Fits the street to the canvas. On a tall screen the water runs up and not down, so that the
 // boat's left is the player's left. A flipped view is turned half round from there. It isn't
 // mirrored, since the curb has to stay on the boat's left.
 import ../rules/gutter { Gutter }
@@ -13,6 +13,10 @@ pub const legible_scale = 0.68 / 0.9
 // How far the child's umbrella reaches up the canvas, at the top of a jump.
 const child_reach = 116.0
 
+// The canvas's size in CSS pixels, and whether the window is taller than it's wide. The canvas may
+// have another shape, since the words above and below it take some of the height.
+pub data Screen { canvas: Point, is_tall: Bool }
+
 // `size` is the canvas's, in CSS pixels. `center` is the point of the street that's in its middle.
 // The ground is drawn `stretch` times too broad, but the things on it keep their shapes.
 pub data Camera {
@@ -24,10 +28,13 @@ pub data Camera {
   is_flipped: Bool,
 }
 
-pub fn Camera.new(gutter: Gutter, size: Point, is_flipped: Bool = false) -> Camera {
+pub fn Camera.new(gutter: Gutter, screen: Screen, is_flipped: Bool = false) -> Camera {
+  // Nothing else decides which way the water runs.
+  claim result.is_turned == screen.is_tall and result.is_flipped == is_flipped
+
   columns = gutter.junctions.map(junction => junction.column).max() else 0
   lanes = gutter.junctions.map(junction => junction.lane).max() else 0
-  is_turned = size.y > size.x
+  (size, is_turned) = (screen.canvas, screen.is_tall)
 
   // The child stays upright, and so needs more of the street when it's turned.
   past_home = if is_turned { 240.0 } else { 205.0 }
@@ -85,7 +92,7 @@ pub fn Camera.visible(self) -> (Point, Point) {
 }
 
 // The child stays upright, so in a flipped view the umbrella reaches the other way over the street.
-// On a tall canvas it would hide the boat in the puddle, and on a wide one it could run off the
+// On a tall screen it would hide the boat in the puddle, and on a wide one it could run off the
 // top.
 pub fn Camera.child_point(self, gutter: Gutter) -> Point {
   usual = layout.puddle(gutter) + Point(68.0, 0.0)

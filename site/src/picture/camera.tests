@@ -1,38 +1,47 @@
 import ../rules/deal { Weather }
 import ../rules/levels
 
-test "every junction and the child's puddle show, on a wide canvas and on a tall one" {
+pub fn tall(width: F64, height: F64) -> Screen {
+  Screen { canvas: Point(width, height), is_tall: true }
+}
+
+pub fn wide(width: F64, height: F64) -> Screen {
+  Screen { canvas: Point(width, height), is_tall: false }
+}
+
+test "every junction and the child's puddle show, on a wide screen and on a tall one" {
   gutter = levels.all[each(0..levels.all.size)].chart().gutter
-  (least, most) = Camera(gutter, each(Point(1280.0, 600.0), Point(360.0, 480.0))).visible()
+  screen = each(wide(1280.0, 600.0), tall(360.0, 480.0), tall(375.0, 316.0))
+  (least, most) = Camera(gutter, screen).visible()
   points = List.filled_by(gutter.junctions.size, at => layout.junction_point(gutter, at))
   for point in points + [layout.puddle(gutter)] {
     expect least.x + 30.0 < point.x < most.x - 30.0 and least.y + 30.0 < point.y < most.y - 30.0
   }
 }
 
-test "on a tall canvas, downstream is up and the curb is on the left" {
-  camera = Camera(levels.all[0].chart().gutter, Point(400.0, 800.0))
+test "on a tall screen, downstream is up and the curb is on the left" {
+  camera = Camera(levels.all[0].chart().gutter, tall(400.0, 800.0))
   expect camera.to_street(Point(200.0, 0.0)).x > camera.center.x
   expect camera.to_street(Point(0.0, 400.0)).y < layout.curb_y
 }
 
 test "flipped, downstream is down or to the left, and the curb is still on the boat's left" {
   gutter = levels.all[0].chart().gutter
-  tall = Camera(gutter, Point(400.0, 800.0), is_flipped: true)
-  expect tall.to_street(Point(200.0, 800.0)).x > tall.center.x
-  expect tall.to_street(Point(400.0, 400.0)).y < layout.curb_y
+  down = Camera(gutter, tall(400.0, 800.0), is_flipped: true)
+  expect down.to_street(Point(200.0, 800.0)).x > down.center.x
+  expect down.to_street(Point(400.0, 400.0)).y < layout.curb_y
 
-  wide = Camera(gutter, Point(800.0, 400.0), is_flipped: true)
-  expect wide.to_street(Point(0.0, 200.0)).x > wide.center.x
-  expect wide.to_street(Point(400.0, 400.0)).y < layout.curb_y
+  across = Camera(gutter, wide(800.0, 400.0), is_flipped: true)
+  expect across.to_street(Point(0.0, 200.0)).x > across.center.x
+  expect across.to_street(Point(400.0, 400.0)).y < layout.curb_y
 }
 
-const canvases = [Point(390.0, 507.0), Point(320.0, 284.0), Point(1280.0, 664.0)]
+const screens = [tall(390.0, 507.0), tall(320.0, 284.0), wide(320.0, 284.0), wide(1280.0, 664.0)]
 
 test "a flipped view shows the same part of the street, just as large" {
   gutter = levels.all[each(0..levels.all.size)].chart().gutter
-  for size in canvases {
-    (usual, flipped) = (Camera(gutter, size), Camera(gutter, size, is_flipped: true))
+  for screen in screens {
+    (usual, flipped) = (Camera(gutter, screen), Camera(gutter, screen, is_flipped: true))
     expect flipped.visible() == usual.visible()
     expect (flipped.scale, flipped.stretch) == (usual.scale, usual.stretch)
   }
@@ -40,7 +49,7 @@ test "a flipped view shows the same part of the street, just as large" {
 
 test "an arrow moves the aim the way that it points, unless no gap lies that way" {
   gutter = levels.all[each(0..levels.all.size)].chart().gutter
-  camera = Camera(gutter, canvases[each(0..canvases.size)], is_flipped: each(false, true))
+  camera = Camera(gutter, screens[each(0..screens.size)], is_flipped: each(false, true))
   middles = gutter.gap_ids().map(id => camera.to_canvas(layout.along_gap(gutter, id, 0.5)))
 
   // Gaps in one row are out of line by less than this, since their corners are nudged.
@@ -57,11 +66,11 @@ test "an arrow moves the aim the way that it points, unless no gap lies that way
 test "the middle of a gap on the canvas picks that gap, however far the lanes are spread" {
   gutter = levels.all[each(0..levels.all.size)].chart().gutter
   is_flipped = each(false, true)
-  for size in canvases {
-    camera = Camera(gutter, size, is_flipped: is_flipped)
+  for screen in screens {
+    camera = Camera(gutter, screen, is_flipped: is_flipped)
     for id in gutter.gap_ids() {
       pixel = camera.to_canvas(layout.along_gap(gutter, id, 0.5))
-      expect 0.0 < pixel.x < size.x and 0.0 < pixel.y < size.y
+      expect 0.0 < pixel.x < screen.canvas.x and 0.0 < pixel.y < screen.canvas.y
       expect layout.gap_near(gutter, camera.to_street(pixel)) == id
     }
   }
@@ -98,13 +107,14 @@ fn Bounds.overlaps(self, other: Bounds) -> Bool {
 
 fn check_flipped_boat_and_child(gutter: Gutter) {
   junctions = List.filled_by(gutter.junctions.size, at => layout.junction_point(gutter, at))
-  for size in canvases[..] + [Point(320.0, 330.0), Point(568.0, 192.0), Point(768.0, 880.0)] {
-    camera = Camera(gutter, size, is_flipped: true)
+  for screen in screens[..]
+      + [tall(320.0, 330.0), tall(375.0, 316.0), wide(568.0, 192.0), tall(768.0, 880.0)] {
+    camera = Camera(gutter, screen, is_flipped: true)
     child = child_bounds(camera, gutter)
-    expect child.is_within(size)
+    expect child.is_within(screen.canvas)
     for at in junctions + [layout.puddle(gutter)] {
       boat = boat_bounds(camera, at)
-      expect boat.is_within(size)
+      expect boat.is_within(screen.canvas)
       expect not boat.overlaps(child)
     }
   }

@@ -1,11 +1,12 @@
 import ../rules/chart { Chart }
 import ../rules/deal { Weather }
 import ../rules/levels
+import ./camera { Screen, tall, wide }
 import ./passage { Pose }
 import ./paving
 
 // The canvas at 390 by 700, under a tip of one line and of two, and at 1280 by 800.
-const promised_canvases = [Point(390.0, 507.0), Point(390.0, 487.0), Point(1280.0, 664.0)]
+const promised_screens = [tall(390.0, 507.0), tall(390.0, 487.0), wide(1280.0, 664.0)]
 
 // Every way that a player can bring the boat and the leaves to lie, before the voyage is over.
 pub fn every_position(gutter: Gutter, start: Scene) -> List<Scene> {
@@ -117,8 +118,8 @@ fn previews(chart: Chart, stride: Int) -> List<(Scene, GapId?)> {
   found
 }
 
-fn first_clash(chart: Chart, canvas: Point, stride: Int, is_flipped: Bool = false) -> Text? {
-  camera = Camera(chart.gutter, canvas, is_flipped: is_flipped)
+fn first_clash(chart: Chart, screen: Screen, stride: Int, is_flipped: Bool = false) -> Text? {
+  camera = Camera(chart.gutter, screen, is_flipped: is_flipped)
   for (scene, laid) in previews(chart, stride) {
     if clashes(camera, chart.gutter, scene, laid) is [clash, ..] { return clash }
   }
@@ -127,8 +128,8 @@ fn first_clash(chart: Chart, canvas: Point, stride: Int, is_flipped: Bool = fals
 }
 
 // Whether two thirds of each narrow gap's moss always shows.
-fn shows_moss(chart: Chart, canvas: Point, is_flipped: Bool = false) -> Bool {
-  (gutter, camera) = (chart.gutter, Camera(chart.gutter, canvas, is_flipped: is_flipped))
+fn shows_moss(chart: Chart, screen: Screen, is_flipped: Bool = false) -> Bool {
+  (gutter, camera) = (chart.gutter, Camera(chart.gutter, screen, is_flipped: is_flipped))
   narrows = gutter.gap_ids().filter(id => gutter.gap(id).width == :narrow)
   mosses = narrows.map(id => paving.moss(gutter, id).map(tuft => camera.to_canvas(tuft)))
   spans = mosses.map(tufts => tufts.map(tuft => (tuft - tufts[0]).length()).max() else 0.0)
@@ -147,8 +148,8 @@ fn shows_moss(chart: Chart, canvas: Point, is_flipped: Bool = false) -> Bool {
 }
 
 pub fn always_keeps_clear(chart: Chart) -> Bool {
-  promised_canvases.all(
-    canvas => shows_moss(chart, canvas) and first_clash(chart, canvas, 1) is none
+  promised_screens.all(
+    screen => shows_moss(chart, screen) and first_clash(chart, screen, 1) is none
   )
 }
 
@@ -158,23 +159,23 @@ const gate_stride = 30
 test "wherever the twig lies or is tried, no figure covers it, a dam or another figure" {
   set_time_limit(240s)
   chart = levels.all[each(0..levels.all.size)].chart()
-  canvas = promised_canvases[each(0..promised_canvases.size)]
-  expect first_clash(chart, canvas, gate_stride, is_flipped: each(false, true)) is none
+  screen = promised_screens[each(0..promised_screens.size)]
+  expect first_clash(chart, screen, gate_stride, is_flipped: each(false, true)) is none
 }
 
 test "most of each narrow gap's moss shows, whatever the figures" {
   set_time_limit(120s)
   chart = levels.all[each(0..levels.all.size)].chart()
-  canvas = promised_canvases[each(0..promised_canvases.size)]
-  expect shows_moss(chart, canvas, is_flipped: each(false, true))
+  screen = promised_screens[each(0..promised_screens.size)]
+  expect shows_moss(chart, screen, is_flipped: each(false, true))
 }
 
 test "on any screen, every figure is in view and 15 pixels tall" {
   Chart { gutter, start } = levels.all[each(0..levels.all.size)].chart()
-  small_canvases = [Point(320.0, 284.0), Point(360.0, 410.0), Point(568.0, 192.0)]
+  small_screens = [tall(320.0, 284.0), wide(320.0, 284.0), tall(360.0, 410.0), wide(568.0, 192.0)]
   is_flipped = each(false, true)
-  for size in promised_canvases[..] + small_canvases {
-    camera = Camera(gutter, size, is_flipped: is_flipped)
+  for screen in promised_screens[..] + small_screens {
+    (camera, size) = (Camera(gutter, screen, is_flipped: is_flipped), screen.canvas)
     for twig in twig_places(gutter) {
       for label in place(camera, gutter, Scene { ..start, twig }, none) {
         Pill { at, reach, radius } = label.pill
@@ -191,9 +192,9 @@ test "on any screen, every figure is in view and 15 pixels tall" {
 test "in a dealt gutter, the figures keep clear as they do in the twelve" {
   set_time_limit(240s)
   chart = deal.level(each(Weather.all), 25 * each(1..=20)).chart()
-  canvas = promised_canvases[each(0..promised_canvases.size)]
-  expect first_clash(chart, canvas, gate_stride) is none
-  expect shows_moss(chart, canvas)
+  screen = promised_screens[each(0..promised_screens.size)]
+  expect first_clash(chart, screen, gate_stride) is none
+  expect shows_moss(chart, screen)
 }
 
 // So the seeds, which were picked in the usual view, keep the figures clear in both.
@@ -201,12 +202,12 @@ test "in a dealt gutter, flipping leaves each figure on the same spot of the str
   set_time_limit(960s)
   chart = deal.level(each(Weather.all), 25 * each(1..=20)).chart()
   for (scene, laid) in previews(chart, gate_stride) {
-    for canvas in promised_canvases {
-      usual = place(Camera(chart.gutter, canvas), chart.gutter, scene, laid)
-      flipped = place(Camera(chart.gutter, canvas, is_flipped: true), chart.gutter, scene, laid)
+    for screen in promised_screens {
+      usual = place(Camera(chart.gutter, screen), chart.gutter, scene, laid)
+      flipped = place(Camera(chart.gutter, screen, is_flipped: true), chart.gutter, scene, laid)
       expect flipped.map(label => label.gauge) == usual.map(label => label.gauge)
       for i, label in flipped {
-        expect (canvas - label.pill.at - usual[i].pill.at).length() < 0.001
+        expect (screen.canvas - label.pill.at - usual[i].pill.at).length() < 0.001
       }
     }
   }
