@@ -1,5 +1,6 @@
 import ../rules/chart { Chart }
 import ../rules/deal { Weather }
+import ../rules/fork { Side }
 import ../rules/levels
 import ./camera { Screen, tall, wide }
 import ./passage { Pose }
@@ -211,4 +212,72 @@ test "in a dealt gutter, flipping leaves each figure on the same spot of the str
       }
     }
   }
+}
+
+// Points that are spread evenly over the blade that figures.stet draws.
+const leaf_blade = blade_points()
+
+fn blade_points() -> List<(F64, F64)> {
+  var points = List<(F64, F64)>(), x = -13.0
+  for step in 0..=200 {
+    (t, u) = (F64(step) / 200.0, 1.0 - F64(step) / 200.0)
+    if -14.0 * u * u * u - 33.0 * u * u * t + 21.0 * u * t * t + 19.0 * t * t * t < x { continue }
+    for y in -9..=9 by 2 {
+      if F64(y).abs() < 45.0 * u * u * t + 33.0 * u * t * t { points.push((x, F64(y))) }
+    }
+
+    x += 2.0
+  }
+
+  points
+}
+
+// The largest share of any floating leaf that the figures hide between them, however it sways.
+fn most_hidden(camera: Camera, gutter: Gutter, scene: Scene, labels: [Label]) -> F64 {
+  var most = 0.0
+  for number, leaf in scene.leaves {
+    pose = passage.leaf_pose(gutter, scene, number)
+    if leaf is :lodged(_) or pose.size == 0.0 { continue }
+    middle = camera.to_canvas(pose.at)
+    near = labels.filter(it => distance(it.pill, middle) < it.pill.radius + 20.0 * camera.scale)
+    if near.is_empty() { continue }
+    for sway in [-0.1, 0.1] {
+      blade = on_canvas(camera, Pose { ..pose, angle: pose.angle + sway }, leaf_blade)
+      hidden = blade.count(point => near.any(label => covers(label.pill, point)))
+      most = max(most, F64(hidden) / F64(blade.size))
+    }
+  }
+
+  most
+}
+
+fn afloat_at(gutter: Gutter, scene: Scene, column: Int, lane: Int) -> Int {
+  at = gutter.junctions.find_where(it => (it.column, it.lane) == (column, lane))
+  scene.leaves.count(leaf => leaf is :afloat(junction) and junction == at)
+}
+
+fn gap_at(gutter: Gutter, column: Int, lane: Int, side: Side) -> GapId {
+  from = gutter.junctions.find_where(it => (it.column, it.lane) == (column, lane))
+  GapId { from: from else panic("there's no such junction"), side }
+}
+
+// The canvas of a dealt gutter at 390 by 700, with a touch screen.
+const touch_phone = tall(390.0, 499.0)
+
+test "on a phone, Downpour 14 opens with three leaves to be seen past its dam" {
+  Chart { gutter, start } = deal.level(:downpour, 14).chart()
+  camera = Camera(gutter, touch_phone, is_flipped: each(false, true))
+  labels = place(camera, gutter, start, none)
+  expect afloat_at(gutter, start, 3, 3) == 3 and labels.any(it => it.gauge.text == "3 > 2")
+  expect most_hidden(camera, gutter, start, labels) <= 0.5
+  expect clashes(camera, gutter, start, none) == []
+}
+
+test "on a phone, five leaves can be seen in the middle of Shower 70" {
+  Chart { gutter, start } = deal.level(:shower, 70).chart()
+  camera = Camera(gutter, touch_phone, is_flipped: each(false, true))
+  scene = Scene { ..start, twig: gap_at(gutter, 4, 1, :left) }.drifted(gutter).drifted(gutter)
+  expect afloat_at(gutter, scene, 4, 1) == 3 and afloat_at(gutter, scene, 3, 2) == 2
+  expect most_hidden(camera, gutter, scene, place(camera, gutter, scene, scene.twig)) <= 0.5
+  expect clashes(camera, gutter, scene, scene.twig) == []
 }
