@@ -306,8 +306,15 @@ test "on a phone, moss shows beside just the narrow gaps, and a tap aims at the 
 // picture/labels.tests places the figures on canvases of these sizes.
 test "a phone and a laptop leave the gutter the room that its figures were tested in" {
   set_time_limit(120s)
-  (width, height, room) = each((390, 700, 486.0), (1280, 800, 664.0))
-  tab = open_game()
+  (width, height, has_touch, room) = each(
+    (390, 700, false, 486.0),
+    (390, 700, true, 479.5),
+    (1280, 800, false, 664.0),
+    (1280, 800, true, 664.0),
+  )
+  tab = test_tabs.open_blank_tab()
+  if has_touch { tab.add_touch_screen() }
+  tab.visit("/")
   tab.set_frame_rate(1)
   tab.resize(width, height)
   for number in 0..=levels.all.size {

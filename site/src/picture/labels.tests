@@ -1,3 +1,4 @@
+import random
 import ../rules/chart { Chart }
 import ../rules/deal { Weather }
 import ../rules/fork { Side }
@@ -8,6 +9,9 @@ import ./paving
 
 // The canvas at 390 by 700, under a tip of one line and of two, and at 1280 by 800.
 const promised_screens = [tall(390.0, 507.0), tall(390.0, 487.0), wide(1280.0, 664.0)]
+
+// The first two again, with a touch screen's larger buttons.
+const touch_screens = [tall(390.0, 499.0), tall(390.0, 480.0)]
 
 // Every way that a player can bring the boat and the leaves to lie, before the voyage is over.
 pub fn every_position(gutter: Gutter, start: Scene) -> List<Scene> {
@@ -23,7 +27,8 @@ pub fn every_position(gutter: Gutter, start: Scene) -> List<Scene> {
   positions
 }
 
-// One scene for each set of dams that a player can bring about. Nothing else bears on the figures.
+// One scene for each set of dams that a player can bring about. Nothing else bears on what the
+// figures say.
 fn every_set_of_dams(gutter: Gutter, start: Scene) -> List<Scene> {
   gaps = gutter.gap_ids()
   var by_dams = Map<List<Size>, Scene>()
@@ -68,7 +73,13 @@ fn touch(one: Pill, other: Pill) -> Bool {
 }
 
 // Says what's wrong with each figure's place.
-fn clashes(camera: Camera, gutter: Gutter, scene: Scene, laid: GapId?) -> List<Text> {
+fn clashes(
+  labels: [Label],
+  camera: Camera,
+  gutter: Gutter,
+  scene: Scene,
+  laid: GapId?,
+) -> List<Text> {
   var twigs = List<Point>(), leaves = List<Point>(), found = List<Text>()
   for twig in [laid, scene.twig] {
     twigs += on_canvas(camera, passage.twig_pose(gutter, twig), twig_edge)
@@ -80,7 +91,6 @@ fn clashes(camera: Camera, gutter: Gutter, scene: Scene, laid: GapId?) -> List<T
     }
   }
 
-  labels = place(camera, gutter, scene, laid)
   dams = labels.filter_map(label => label.gauge.dam)
   for i, label in labels {
     (text, pill) = (label.gauge.text, label.pill)
@@ -122,26 +132,36 @@ fn previews(chart: Chart, stride: Int) -> List<(Scene, GapId?)> {
 fn first_clash(chart: Chart, screen: Screen, stride: Int, is_flipped: Bool = false) -> Text? {
   camera = Camera(chart.gutter, screen, is_flipped: is_flipped)
   for (scene, laid) in previews(chart, stride) {
-    if clashes(camera, chart.gutter, scene, laid) is [clash, ..] { return clash }
+    labels = place(camera, chart.gutter, scene, laid)
+    if clashes(labels, camera, chart.gutter, scene, laid) is [clash, ..] { return clash }
   }
 
   none
 }
 
-// Whether two thirds of each narrow gap's moss always shows.
+// The tufts beside one narrow gap, on the canvas, which are all within `span` of the first.
+data Moss { tufts: List<Point>, span: F64 }
+
+fn mosses_of(camera: Camera, gutter: Gutter) -> List<Moss> {
+  gutter.gap_ids().filter(id => gutter.gap(id).width == :narrow).map(id => {
+    tufts = paving.moss(gutter, id).map(tuft => camera.to_canvas(tuft))
+    Moss { span: tufts.map(tuft => (tuft - tufts[0]).length()).max() else 0.0, tufts }
+  })
+}
+
+// Whether less than two thirds of it shows.
+fn Moss.is_hidden(self, labels: [Label]) -> Bool {
+  near = labels.filter(it => distance(it.pill, @tufts[0]) < @span + it.pill.radius)
+  3 * @tufts.count(tuft => near.any(label => covers(label.pill, tuft))) > @tufts.size
+}
+
 fn shows_moss(chart: Chart, screen: Screen, is_flipped: Bool = false) -> Bool {
   (gutter, camera) = (chart.gutter, Camera(chart.gutter, screen, is_flipped: is_flipped))
-  narrows = gutter.gap_ids().filter(id => gutter.gap(id).width == :narrow)
-  mosses = narrows.map(id => paving.moss(gutter, id).map(tuft => camera.to_canvas(tuft)))
-  spans = mosses.map(tufts => tufts.map(tuft => (tuft - tufts[0]).length()).max() else 0.0)
+  mosses = mosses_of(camera, gutter)
   for scene in every_set_of_dams(gutter, chart.start) {
     for twig in twig_places(gutter) {
       labels = place(camera, gutter, Scene { ..scene, twig }, twig)
-      for i, tufts in mosses {
-        near = labels.filter(it => distance(it.pill, tufts[0]) < spans[i] + it.pill.radius)
-        hidden = tufts.count(tuft => near.any(label => covers(label.pill, tuft)))
-        if 3 * hidden > tufts.size { return false }
-      }
+      if mosses.any(moss => moss.is_hidden(labels)) { return false }
     }
   }
 
@@ -261,23 +281,96 @@ fn gap_at(gutter: Gutter, column: Int, lane: Int, side: Side) -> GapId {
   GapId { from: from else panic("there's no such junction"), side }
 }
 
-// The canvas of a dealt gutter at 390 by 700, with a touch screen.
-const touch_phone = tall(390.0, 499.0)
-
 test "on a phone, Downpour 14 opens with three leaves to be seen past its dam" {
   Chart { gutter, start } = deal.level(:downpour, 14).chart()
-  camera = Camera(gutter, touch_phone, is_flipped: each(false, true))
+  camera = Camera(gutter, touch_screens[0], is_flipped: each(false, true))
   labels = place(camera, gutter, start, none)
   expect afloat_at(gutter, start, 3, 3) == 3 and labels.any(it => it.gauge.text == "3 > 2")
   expect most_hidden(camera, gutter, start, labels) <= 0.5
-  expect clashes(camera, gutter, start, none) == []
+  expect clashes(labels, camera, gutter, start, none) == []
 }
 
 test "on a phone, five leaves can be seen in the middle of Shower 70" {
   Chart { gutter, start } = deal.level(:shower, 70).chart()
-  camera = Camera(gutter, touch_phone, is_flipped: each(false, true))
+  camera = Camera(gutter, touch_screens[0], is_flipped: each(false, true))
   scene = Scene { ..start, twig: gap_at(gutter, 4, 1, :left) }.drifted(gutter).drifted(gutter)
   expect afloat_at(gutter, scene, 4, 1) == 3 and afloat_at(gutter, scene, 3, 2) == 2
-  expect most_hidden(camera, gutter, scene, place(camera, gutter, scene, scene.twig)) <= 0.5
-  expect clashes(camera, gutter, scene, scene.twig) == []
+  labels = place(camera, gutter, scene, scene.twig)
+  expect most_hidden(camera, gutter, scene, labels) <= 0.5
+  expect clashes(labels, camera, gutter, scene, scene.twig) == []
+}
+
+// Points on the edge of the boat that figures.stet draws, which is drawn over the figures.
+const boat_edge = [
+  (0.0, -33.0), (9.0, -17.0), (33.0, -12.0), (25.0, 0.0), (18.0, 12.0), (0.0, 12.0), (-18.0, 12.0),
+  (-25.0, 0.0), (-33.0, -12.0), (-9.0, -17.0), (0.0, 0.0),
+]
+
+// Says what's wrong with the figures, given where the boat and the leaves float.
+fn faults(
+  camera: Camera,
+  gutter: Gutter,
+  mosses: [Moss],
+  scene: Scene,
+  laid: GapId?,
+) -> List<Text> {
+  labels = place(camera, gutter, scene, laid)
+  var found = clashes(labels, camera, gutter, scene, laid)
+  if most_hidden(camera, gutter, scene, labels) > 0.5 { found.push("a leaf is hidden") }
+  if mosses.any(moss => moss.is_hidden(labels)) { found.push("moss is hidden") }
+
+  boat = camera.to_canvas(layout.junction_point(gutter, scene.boat))
+  for label in labels {
+    (gauge, pill) = (label.gauge, label.pill)
+    writing = Pill { ..pill, radius: 0.6 * pill.radius }
+    if boat_edge.any(((x, y)) => covers(writing, boat + Point(x, y) * camera.scale)) {
+      found.push("the boat covers {gauge.text}")
+    }
+
+    if gauge.tone is :strongest | :weaker and pill.at != camera.to_canvas(gauge.spots[0]) {
+      own = layout.gap_near(gutter, gauge.spots[0])
+      nearest = gutter.gap_ids()
+        .min_by(id => (camera.to_canvas(layout.along_gap(gutter, id, 0.5)) - pill.at).length())
+      if nearest != own { found.push("{gauge.text} is nearer another gap") }
+    }
+  }
+
+  found
+}
+
+// Of the ways to put the twig in each position, this takes one in `stride`. The twig lies there, or
+// is lifted from another gap, or from a dam's, where the figures have the least room.
+fn first_fault(chart: Chart, screens: [Screen], stride: Int) -> Text? {
+  (gutter, places) = (chart.gutter, twig_places(chart.gutter))
+  positions = every_position(gutter, chart.start)
+  cameras = screens.flat_map(it => [Camera(gutter, it), Camera(gutter, it, is_flipped: true)])
+  var draw = random.new(1)
+  for camera in cameras {
+    mosses = mosses_of(camera, gutter)
+    for position in positions {
+      dams = places.filter(it => it is some(id) and position.dam_size(id) > 0)
+      for twig in places {
+        if draw.below(stride) != 0 { continue }
+        lying = dams + [twig, places[draw.below(places.size)]]
+        laid = lying[draw.below(lying.size)]
+        found = faults(camera, gutter, mosses, Scene { ..position, twig }, laid)
+        if found is [fault, ..] { return fault }
+      }
+    }
+  }
+
+  none
+}
+
+test "wherever things float, no figure hides half a leaf, and each still keeps clear of the rest" {
+  set_time_limit(240s)
+  chart = levels.all[each(0..levels.all.size)].chart()
+  expect first_fault(chart, promised_screens[..] + touch_screens, 4 * gate_stride) is none
+}
+
+test "in a dealt gutter too, no figure hides half a leaf" {
+  set_time_limit(240s)
+  chart = deal.level(each(Weather.all), 25 * each(1..=20)).chart()
+  screens = [promised_screens[0], promised_screens[2], touch_screens[0]]
+  expect first_fault(chart, screens, 6 * gate_stride) is none
 }
