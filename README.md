@@ -36,10 +36,13 @@ Once the boat is home or down a drain, it starts that gutter afresh. A hint arri
 device, unless you've moved on. Once you've made a move, it gives both the moves to come and the
 total.
 
-In a window of 390 by 700 or 1280 by 800, no figure covers another, a dam's leaves or the resting
-twig. On any screen the whole gutter is in view, and figures stay about 15 pixels tall or more. To
+In a window of 390 by 700 or 1280 by 800, with a touch screen or without, no figure covers another,
+a dam's leaves or the resting twig. Once things are at rest, none hides more than half of a floating
+leaf, or lies under the boat. To keep clear, a flow may be written upstream of a dam, or beside its
+gap. On any screen the whole gutter is in view, and figures stay about 15 pixels tall or more. To
 make room for them, a long gutter's lanes spread across a small screen. Where there's still too
-little, each figure takes the spot where it hides the least.
+little, each figure takes the spot where it hides the least, and would sooner hide something that
+floats than a dam, the twig or another figure.
 
 If the browser resets its graphics, the whole picture is back as soon as the browser allows, which in
 Chromium is half a second. The voyage, its Undo steps and any hint stay as they were.
@@ -228,6 +231,10 @@ keep it true.
   that lift the twig out of a gap, and slow/every_preview.sh checks them all for what's covered.
   Both take the twelve, and a sample of 60 dealt gutters, which is every 25th. All 1,500 passed the
   whole check when their seeds were picked.
+- That the figures still do all that wherever the boat and the leaves float, that no leaf is more
+  than half hidden, and that a flow is nearest its own gap and out from under the boat. This is
+  sampled, in the same 72 gutters, in both views, and on a touch phone's canvas too. The slow script
+  takes a sample that's 30 times as large.
 - The flipped view. The twelve's figures get the same checks there. In the 60 dealt gutters, each
   figure is on the same spot of the street as in the usual view. In all 1,512, on six sizes of
   canvas, the boat and the child are wholly in view, and the child doesn't hide the boat. On the

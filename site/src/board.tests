@@ -265,6 +265,25 @@ test "on a phone, the leaves of all three dams show" {
   }
 }
 
+test "on a touch phone, all the leaves that float in Downpour 14 are painted" {
+  set_time_limit(120s)
+  tab = test_tabs.open_blank_tab()
+  tab.add_touch_screen()
+  tab.set_reduced_motion(true)
+  tab.resize(390, 700, pixel_ratio: 2.0)
+  tab.visit("/?gutter=downpour-14")
+  tab.set_frame_rate(2)
+  if each(false, true) { tab.press("f") }
+  wait(1s)
+  chart = player.chart_of(tab)
+  expect chart.start.leaves.count(leaf => leaf is :afloat(_)) == 5
+  for number, leaf in chart.start.leaves {
+    if leaf is :lodged(_) { continue }
+    colors = colors_near(tab, passage.leaf_pose(chart.gutter, chart.start, number).at)
+    expect colors.count(it => it.r > it.b + 60) >= 5
+  }
+}
+
 test "on a wide screen, a spill's figure keeps off the twig on the curb" {
   set_time_limit(120s)
   tab = lamplight_at(1280, 800)

@@ -9,11 +9,26 @@ import ./point { Point }
 pub type Tone = strongest | weaker | holding | bursting | spilling
 
 // `spots` are the points of the street where it may be written. The best comes first, except
-// for a dam's gauge, whose best spot depends on the canvas.
-pub data Gauge { spots: List<Point>, text: Text, tone: Tone, dam: GapId? = none }
+// for a dam's gauge, whose best spot depends on the canvas. Its `spares` are harder to tell from
+// a neighbor's, so they're for when none of those is clear.
+pub data Gauge {
+  spots: List<Point>,
+  spares: List<Point> = [],
+  text: Text,
+  tone: Tone,
+  dam: GapId? = none,
+}
 
 // How far along its gap a flow may be written. It makes way for a bursting dam, or the twig.
 const flow_spots = [0.5, 0.62, 0.7, 0.76, 0.82]
+
+// How far along the gap, and how far to one side. Each is nearer to its own gap than to any other,
+// which leaves more room on one side at each end.
+const spare_flow_spots = [
+  (0.38, 0.0), (0.3, 0.0), (0.24, 0.0), (0.18, 0.0), (0.76, -24.0), (0.24, 24.0),
+  (0.62, -30.0), (0.38, 30.0), (0.62, 28.0), (0.38, -28.0), (0.5, -34.0), (0.5, 34.0),
+  (0.69, -35.0), (0.31, 35.0), (0.62, -46.0), (0.38, 46.0),
+]
 
 pub fn read_all(gutter: Gutter, scene: Scene) -> List<Gauge> {
   water = scene.water(gutter)
@@ -25,7 +40,7 @@ pub fn read_all(gutter: Gutter, scene: Scene) -> List<Gauge> {
     if current.flow > 0 {
       spots = flow_spots.map(fraction => layout.along_gap(gutter, id, fraction))
       tone: Tone = if water[id.from].strongest() == id.side { :strongest } else { :weaker }
-      gauges.push(Gauge { spots, text: "{current.flow}", tone })
+      gauges.push(Gauge { spots, spares: flow_spares(gutter, id), text: "{current.flow}", tone })
     }
   }
 
@@ -38,8 +53,10 @@ pub fn read_all(gutter: Gutter, scene: Scene) -> List<Gauge> {
   }
 
   for column, units in spills {
+    spot = layout.spill_point(column)
     gauges.push(Gauge {
-      spots: [layout.spill_point(column)],
+      spots: [spot],
+      spares: [Point(0.0, -20.0), Point(-36.0, 0.0), Point(36.0, 0.0)].map(step => spot + step),
       text: "spills {units}",
       tone: :spilling,
     })
@@ -48,23 +65,33 @@ pub fn read_all(gutter: Gutter, scene: Scene) -> List<Gauge> {
   gauges
 }
 
+fn flow_spares(gutter: Gutter, id: GapId) -> List<Point> {
+  (from, to) = (layout.along_gap(gutter, id, 0.0), layout.along_gap(gutter, id, 1.0))
+  aside = (to - from).unit().across() * F64(id.side.lane_step)
+  spare_flow_spots.map(((fraction, offset)) => from.toward(to, fraction) + aside * offset)
+}
+
 // It compares the water with the leaves.
 fn dam_gauge(gutter: Gutter, id: GapId, current: Current, leaves: Size) -> Gauge {
-  spots = beside_dam(gutter, id)
+  spots = beside_dam(gutter, id, [0.34, 0.42, 0.5, 0.58, 0.66], [44.0, 54.0, 64.0])
+  spares = beside_dam(gutter, id, [0.18, 0.26, 0.74, 0.82], [44.0, 54.0, 64.0])
+    + beside_dam(gutter, id, [0.34, 0.42, 0.5, 0.58, 0.66], [36.0, 74.0])
   if current.bursts {
-    Gauge { spots, text: "{current.pressure} > {leaves}", tone: :bursting, dam: id }
+    Gauge { spots, spares, text: "{current.pressure} > {leaves}", tone: :bursting, dam: id }
   } else {
-    Gauge { spots, text: "{current.pressure} ≤ {leaves}", tone: :holding, dam: id }
+    Gauge { spots, spares, text: "{current.pressure} ≤ {leaves}", tone: :holding, dam: id }
   }
 }
 
-// Points on the two cobbles beside a dam.
-fn beside_dam(gutter: Gutter, id: GapId) -> List<Point> {
+// Points on the two cobbles beside a dam, so far along its gap and so far to either side.
+fn beside_dam(gutter: Gutter, id: GapId, fractions: [F64], offsets: [F64]) -> List<Point> {
   across = layout.gap_direction(gutter, id).across()
   var spots = List<Point>()
-  for fraction in [0.34, 0.42, 0.5, 0.58, 0.66] {
+  for fraction in fractions {
     middle = layout.along_gap(gutter, id, fraction)
-    for offset in [-64.0, -54.0, -44.0, 44.0, 54.0, 64.0] { spots.push(middle + across * offset) }
+    for offset in offsets {
+      spots += [middle - across * offset, middle + across * offset]
+    }
   }
 
   spots

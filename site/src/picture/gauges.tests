@@ -138,5 +138,7 @@ test "in every level, each spot that a flow may take is in its own gap" {
     for fraction in flow_spots {
       expect layout.gap_near(gutter, layout.along_gap(gutter, id, fraction)) == id
     }
+
+    for spot in flow_spares(gutter, id) { expect layout.gap_near(gutter, spot) == id }
   }
 }

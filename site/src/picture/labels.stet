@@ -11,7 +11,7 @@ import ./point { Point }
 // are in the canvas's pixels.
 pub data Pill { at: Point, reach: F64 = 0.0, radius: F64 }
 
-pub data Label { gauge: Gauge, pill: Pill }
+pub data Label { gauge: Gauge, pill: Pill, is_clear: Bool }
 
 // Discs that cover what figures.stet draws, as each one's x, y and radius.
 const leaf_discs = [(-13.0, 0.0, 10.0), (-3.0, 0.0, 13.0), (11.0, 0.0, 11.0)]
@@ -21,32 +21,95 @@ const twig_discs = [
   (28.0, 7.0, 14.0), (37.0, -3.0, 12.0),
 ]
 
+// The boat stays upright, so this is round, to give a figure the same spot in a flipped view.
+const boat_discs = [(0.0, 0.0, 30.0)]
+
+// What's on the canvas so far. A figure keeps off what's `afloat` too, but where it has to choose,
+// it grazes that sooner than anything that's `taken`.
+data Crowd { taken: List<Pill>, afloat: List<Pill> }
+
 // `laid` is where the twig lies, which isn't the scene's twig while the player tries another gap.
 pub fn place(camera: Camera, gutter: Gutter, scene: Scene, laid: GapId?) -> List<Label> {
+  crowd = crowd_of(camera, gutter, scene, laid)
+
+  // The gauges with the least choice go first.
+  var order = gauges.read_all(gutter, scene).sorted_by(it => it.spots.size)
+  labels = place_in_order(camera, gutter, scene, order, crowd)
+
+  // One that finds no clear spot may have lost it to a gauge that could have gone elsewhere.
+  crowded = labels.find_where(label => not label.is_clear) else return labels
+  first = order.remove(crowded)
+  order.insert(0, first)
+  retried = place_in_order(camera, gutter, scene, order, crowd)
+  if retried.all(label => label.is_clear) { retried } else { labels }
+}
+
+fn crowd_of(camera: Camera, gutter: Gutter, scene: Scene, laid: GapId?) -> Crowd {
   var taken = footprint(camera, twig_pose(gutter, scene.twig), twig_discs)
   if laid != scene.twig {
     taken += footprint(camera, twig_pose(gutter, laid), twig_discs)
   }
 
+  // The boat is drawn over the figures, so one that left a leaf for it couldn't be read.
+  var afloat = footprint(camera, Pose { at: layout.junction_point(gutter, scene.boat) }, boat_discs)
   for number, leaf in scene.leaves {
+    pose = leaf_pose(gutter, scene, number)
     if leaf is :lodged(_) {
-      taken += footprint(camera, leaf_pose(gutter, scene, number), leaf_discs)
+      taken += footprint(camera, pose, leaf_discs)
+    } else if pose.size > 0.0 {
+      afloat += footprint(camera, pose, leaf_discs)
     }
   }
 
-  // The gauges with the least choice go first. A small screen may have no spot that's clear.
+  Crowd { taken, afloat }
+}
+
+fn place_in_order(
+  camera: Camera,
+  gutter: Gutter,
+  scene: Scene,
+  order: [Gauge],
+  take crowd: Crowd,
+) -> List<Label> {
   var labels = List<Label>()
-  for gauge in gauges.read_all(gutter, scene).sorted_by(it => it.spots.size) {
-    var pills = gauge.spots.map(spot => pill_at(camera, gauge, spot))
-    if gauge.dam is some(id) { sort_for_dam(edit pills, camera, gutter, scene, id) }
-    pill = pills.first_where(it => it.overlap(taken) == 0.0)
-      else pills.min_by(it => it.overlap(taken))
-      else panic("every gauge has a spot")
-    taken.push(pill)
-    labels.push(Label { gauge, pill })
+  for gauge in order {
+    label = best_label(camera, gutter, scene, gauge, crowd)
+    crowd.taken.push(label.pill)
+    labels.push(label)
   }
 
   labels
+}
+
+fn best_label(camera: Camera, gutter: Gutter, scene: Scene, gauge: Gauge, crowd: Crowd) -> Label {
+  var tried = List<Pill>()
+  for spots in [gauge.spots[..], gauge.spares[..]] {
+    var pills = spots.map(spot => pill_at(camera, gauge, spot))
+    if gauge.dam is some(id) { sort_for_dam(edit pills, camera, gutter, scene, id) }
+    for pill in pills {
+      is_free = pill.overlap(crowd.taken) == 0.0 and pill.overlap(crowd.afloat) == 0.0
+      if is_free and not is_astray(camera, gutter, scene, gauge, pill) {
+        return Label { gauge, pill, is_clear: true }
+      }
+    }
+
+    tried += pills
+  }
+
+  // A small screen may have no spot that's clear.
+  pill = tried.min_by(it => {
+    overlap = it.overlap(crowd.taken)
+    (overlap > 0.0, is_astray(camera, gutter, scene, gauge, it), overlap + it.overlap(crowd.afloat))
+  }) else panic("every gauge has a spot")
+
+  Label { gauge, pill, is_clear: false }
+}
+
+// Whether a dam's gauge would be nearer to another dam than to its own.
+fn is_astray(camera: Camera, gutter: Gutter, scene: Scene, gauge: Gauge, pill: Pill) -> Bool {
+  own = gauge.dam else return false
+  dams = scene.leaves.filter_map(leaf => if leaf is :lodged(id) { some(id) } else { none })
+  dams.min_by(id => (camera.to_canvas(layout.along_gap(gutter, id, 0.5)) - pill.at).length()) != own
 }
 
 fn pill_at(camera: Camera, gauge: Gauge, spot: Point) -> Pill {
