@@ -1,5 +1,7 @@
 #!/usr/bin/env -S python3 -B
 """Nothing lies over the buttons of the card that ends a voyage."""
+import random
+
 from chromium import expect, launch
 
 
@@ -51,5 +53,50 @@ def either_end_of_sail_drizzle_takes_a_tap(tab):
         expect(tab.text(".level-name"), "Drizzle 1")
 
 
+def win_after_the_storm(tab):
+    drop(tab, 0, 2, "left")
+    tab.stars()
+
+
+def go_down_a_drain(tab):
+    for _ in range(2):
+        tab.press("d")
+    tab.wait_until("document.querySelector('.ending')")
+
+
+def expect_clear_on_any_screen(tab, draw):
+    windows = [(800, 304), (568, 270), (320, 480)]
+    windows += [(draw.randint(280, 1000), draw.randint(220, 800)) for _ in range(7)]
+    for (width, height), font in zip(windows, [16] * 6 + [9, 20, 24, 32]):
+        tab.ask("Page.setFontSizes", fontSizes={"standard": font})
+        tab.resize(width, height)
+        tab.frames(2)
+        expect((width, height, font, covered(tab)), (width, height, font, []))
+
+
+def each_card_is_clear_on_any_screen_with_messages_or_without(tab):
+    draw = random.Random(1)
+    for slug, end_voyage in [
+        ("home-by-lamplight", win_home_by_lamplight), ("after-the-storm", win_after_the_storm),
+        ("after-the-storm", go_down_a_drain),
+    ]:
+        tab.ask("Page.setFontSizes", fontSizes={"standard": 16})
+        tab.open(slug, 800, 600, has_touch=True)
+        end_voyage(tab)
+        expect_clear_on_any_screen(tab, draw)
+
+        # A flip that can't be saved brings a notice, and each copied link a toast, which is kept.
+        tab.run("""Storage.prototype.setItem = () => { throw new DOMException('', 'QuotaExceededError') }
+            navigator.clipboard.writeText = async () => {}
+            window.setTimeout = () => 0""")
+        tab.press("f")
+        for _ in range(3):
+            tab.run("document.querySelector('button.copy').click()")
+        tab.wait_until("""document.body.innerText.includes("couldn't be saved")""")
+        expect_clear_on_any_screen(tab, draw)
+        expect(tab.text(".toasts").count("Copied."), 3)
+
+
 with launch() as tab:
     either_end_of_sail_drizzle_takes_a_tap(tab)
+    each_card_is_clear_on_any_screen_with_messages_or_without(tab)
