@@ -31,6 +31,10 @@ that's under way. A mouse's double click on the gutter counts as one click.
 A stylus works just as a finger does, and hovering with it does nothing. Either drops the twig only
 at a second tap on the same gap, even if the mouse or the arrows were already trying that gap.
 
+Nothing is drawn over the buttons of the card that ends a voyage, though a short window may have to
+be scrolled to one. While it shows, toasts stack above its buttons, and a notice, such as that a
+result couldn't be saved, is written on the card.
+
 Choosing the gutter that you're in only closes the list, even while the boat sails home by itself.
 Once the boat is home or down a drain, it starts that gutter afresh. A hint arrives however slow the
 device, unless you've moved on. Once you've made a move, it gives both the moves to come and the
@@ -246,6 +250,7 @@ keep it true.
   while the player drifts, flips, resizes or changes gutter, and wipe each canvas by itself.
 - Which way the water runs, in 144 windows with fonts from 9 to 72 pixels, and that a tall one has
   the whole canvas in view.
+- That nothing lies over a card's buttons, in 60 windows, half of them with toasts and a notice.
 - An emulated stylus, in every run of three taps, hovers and arrows, mixed with a finger and a mouse.
 - Which sounds a turn makes. Nobody has listened to them.
 
@@ -258,5 +263,8 @@ site/src/picture/ draws the canvas, from painter.stet, and labels.stet places it
 beside them have the state (session.stet), the address (link.stet), which way round the view is
 (flip.stet) and the views (app.stet).
 
-It uses Stet's look, icons, dialog, toasts, shortcuts and undo. The card at the end of a voyage
-isn't a dialog, since that's modal, and would dim the child and shut off Undo.
+The Python scripts in test/ drive the built page through test/chromium.py, for what a page test
+can't play: a graphics reset, a stylus, the browser's font, and what's on top at a point.
+
+It uses Stet's look, icons, dialog, toasts, notices, shortcuts and undo. The card at the end of a
+voyage isn't a dialog, since that's modal, and would dim the child and shut off Undo.

@@ -123,8 +123,10 @@ footer > p {
   touch-action: manipulation;
 }
 
+/* In a short window it reaches over the footer, whose disabled buttons would otherwise be on top. */
 .ending {
   position: absolute;
+  z-index: 1;
   inset: 50% auto auto 50%;
   translate: -50% -50%;
   display: grid;
@@ -139,8 +141,16 @@ footer > p {
   text-align: center;
 }
 
-.ending .row {
+.ending .choices {
+  display: grid;
+  justify-items: center;
+  gap: 0.6rem;
   margin-top: 0.5rem;
+  anchor-name: --card-buttons;
+}
+
+.ending .warnings {
+  color: #ff9a76;
 }
 
 .stars {
@@ -163,6 +173,14 @@ footer > p {
 /* Toasts keep clear of the buttons, above and below. */
 .toasts {
   --toasts-inset: 4.25rem 0.75rem auto auto;
+}
+
+/* They're drawn over everything, so while there's a card they stack upward from above its buttons. */
+@supports (anchor-name: --card-buttons) {
+  .game:has(.ending) .toasts {
+    position-anchor: --card-buttons;
+    --toasts-inset: auto 0.75rem max(anchor(top) + 0.5rem, 100dvh - 8rem) auto;
+  }
 }
 
 dialog {

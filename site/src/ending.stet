@@ -1,5 +1,6 @@
 // The card that shows when a voyage is over.
 import icons { Icon }
+import notices { Notices }
 import ./logbook
 import ./rules/level_id { LevelId }
 import ./rules/levels
@@ -30,14 +31,14 @@ view Home(on.browse) {
       "That was the last gutter. You have {logbook.total_stars} of {3 * levels.all.size} stars."
     </p>
   }
-  <div class="row">
+  <Choices>
     <button on.click={session.restart()}>"Sail again"</button>
     if @next is some(next) {
       <button class="primary" autofocus on.click={session.open_level(next)}>"Next gutter"</button>
     } else {
       <button class="primary" autofocus on.click={on.browse()}>"See them all"</button>
     }
-  </div>
+  </Choices>
   if @next is none and session.current is :drawn(_) { <FirstDrizzle/> }
 }
 
@@ -52,9 +53,18 @@ view FirstDrizzle() {
 view Drained() {
   <h2>"Down the drain"</h2>
   <p>"Luckily, there's plenty more paper."</p>
-  <div class="row">
+  <Choices>
     <button on.click={session.take_back()}>"Step back"</button>
     <button class="primary" autofocus on.click={session.restart()}>"Fold another"</button>
+  </Choices>
+}
+
+// A notice, such as that a win couldn't be saved, would otherwise float over the buttons.
+view Choices(children: view()) {
+  <div class="choices">
+    <Notices class="warnings"/>
+    <Notices status class="warnings"/>
+    <div class="row">children()</div>
   </div>
 }
 
