@@ -24,9 +24,12 @@ const twig_discs = [
 // The boat stays upright, so this is round, to give a figure the same spot in a flipped view.
 const boat_discs = [(0.0, 0.0, 30.0)]
 
-// What's on the canvas so far. A figure keeps off what's `afloat` too, but where it has to choose,
-// it grazes that sooner than anything that's `taken`.
-data Crowd { taken: List<Pill>, afloat: List<Pill> }
+// The discs are this much larger than what they cover.
+const disc_margin = 2.0
+
+// What's on the canvas so far. `lying` is the twig and the dams. Where a figure has to choose, it
+// hides what's `afloat` sooner than those, or another figure.
+data Crowd { lying: List<Pill>, afloat: List<Pill>, written: List<Pill> = [] }
 
 // `laid` is where the twig lies, which isn't the scene's twig while the player tries another gap.
 pub fn place(camera: Camera, gutter: Gutter, scene: Scene, laid: GapId?) -> List<Label> {
@@ -45,9 +48,9 @@ pub fn place(camera: Camera, gutter: Gutter, scene: Scene, laid: GapId?) -> List
 }
 
 fn crowd_of(camera: Camera, gutter: Gutter, scene: Scene, laid: GapId?) -> Crowd {
-  var taken = footprint(camera, twig_pose(gutter, scene.twig), twig_discs)
+  var lying = footprint(camera, twig_pose(gutter, scene.twig), twig_discs)
   if laid != scene.twig {
-    taken += footprint(camera, twig_pose(gutter, laid), twig_discs)
+    lying += footprint(camera, twig_pose(gutter, laid), twig_discs)
   }
 
   // The boat is drawn over the figures, so one that left a leaf for it couldn't be read.
@@ -55,13 +58,13 @@ fn crowd_of(camera: Camera, gutter: Gutter, scene: Scene, laid: GapId?) -> Crowd
   for number, leaf in scene.leaves {
     pose = leaf_pose(gutter, scene, number)
     if leaf is :lodged(_) {
-      taken += footprint(camera, pose, leaf_discs)
+      lying += footprint(camera, pose, leaf_discs)
     } else if pose.size > 0.0 {
       afloat += footprint(camera, pose, leaf_discs)
     }
   }
 
-  Crowd { taken, afloat }
+  Crowd { lying, afloat }
 }
 
 fn place_in_order(
@@ -74,7 +77,7 @@ fn place_in_order(
   var labels = List<Label>()
   for gauge in order {
     label = best_label(camera, gutter, scene, gauge, crowd)
-    crowd.taken.push(label.pill)
+    crowd.written.push(label.pill)
     labels.push(label)
   }
 
@@ -86,10 +89,13 @@ fn best_label(camera: Camera, gutter: Gutter, scene: Scene, gauge: Gauge, crowd:
   for spots in [gauge.spots[..], gauge.spares[..]] {
     var pills = spots.map(spot => pill_at(camera, gauge, spot))
     if gauge.dam is some(id) { sort_for_dam(edit pills, camera, gutter, scene, id) }
-    for pill in pills {
-      is_free = pill.overlap(crowd.taken) == 0.0 and pill.overlap(crowd.afloat) == 0.0
-      if is_free and not is_astray(camera, gutter, scene, gauge, pill) {
-        return Label { gauge, pill, is_clear: true }
+
+    // A usual spot that only cuts into the discs' margin is better than a spare.
+    for leeway in [0.0, disc_margin * camera.scale] {
+      for pill in pills {
+        if crowd.has_room(pill, leeway) and not is_astray(camera, gutter, scene, gauge, pill) {
+          return Label { gauge, pill, is_clear: true }
+        }
       }
     }
 
@@ -98,11 +104,15 @@ fn best_label(camera: Camera, gutter: Gutter, scene: Scene, gauge: Gauge, crowd:
 
   // A small screen may have no spot that's clear.
   pill = tried.min_by(it => {
-    overlap = it.overlap(crowd.taken)
+    overlap = it.overlap(crowd.lying) + it.overlap(crowd.written)
     (overlap > 0.0, is_astray(camera, gutter, scene, gauge, it), overlap + it.overlap(crowd.afloat))
   }) else panic("every gauge has a spot")
 
   Label { gauge, pill, is_clear: false }
+}
+
+fn Crowd.has_room(self, pill: Pill, leeway: F64) -> Bool {
+  pill.overlap(@lying) <= leeway and pill.overlap(@written) == 0.0 and pill.overlap(@afloat) == 0.0
 }
 
 // Whether a dam's gauge would be nearer to another dam than to its own.

@@ -374,3 +374,16 @@ test "in a dealt gutter too, no figure hides half a leaf" {
   screens = [promised_screens[0], promised_screens[2], touch_screens[0]]
   expect first_fault(chart, screens, 6 * gate_stride) is none
 }
+
+test "between the last dams of The Long Way Round, a figure with barely room keeps off the moss" {
+  Chart { gutter, start } = levels.all[9].chart()
+  camera = Camera(gutter, each(promised_screens[1], touch_screens[1]))
+  var scene = Scene { boat: start.boat, twig: gap_at(gutter, 9, 4, :right) }
+  for (column, lane, side, size) in [(8, 3, Side.left, 2), (9, 4, :left, 3), (9, 4, :right, 2)] {
+    for _ in 0..size {
+      scene.leaves.push(:lodged(gap_at(gutter, column, lane, side)))
+    }
+  }
+
+  expect faults(camera, gutter, mosses_of(camera, gutter), scene, gap_at(gutter, 9, 6, :left)) == []
+}
