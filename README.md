@@ -238,7 +238,8 @@ keep it true.
 - That the figures still do all that wherever the boat and the leaves float, that no leaf is more
   than half hidden, and that a flow is nearest its own gap and out from under the boat. This is
   sampled, in the same 72 gutters, in both views, and on a touch phone's canvas too. The slow script
-  takes a sample that's 30 times as large.
+  takes a sample that's 30 times as large. One run took 59 million scenes from all 1,512 gutters,
+  and no leaf in them was more than a tenth hidden.
 - The flipped view. The twelve's figures get the same checks there. In the 60 dealt gutters, each
   figure is on the same spot of the street as in the usual view. In all 1,512, on six sizes of
   canvas, the boat and the child are wholly in view, and the child doesn't hide the boat. On the
