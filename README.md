@@ -48,8 +48,8 @@ make room for them, a long gutter's lanes spread across a small screen. Where th
 little, each figure takes the spot where it hides the least, and would sooner hide something that
 floats than a dam, the twig or another figure.
 
-If the browser resets its graphics, the whole picture is back as soon as the browser allows, which in
-Chromium is half a second. The voyage, its Undo steps and any hint stay as they were.
+If the browser resets its graphics, the whole picture is back as soon as the browser allows, which
+in Chromium is half a second. The voyage, its Undo steps and any hint stay as they were.
 
 ## Flipping the view
 
@@ -191,9 +191,9 @@ are marked † rest on Stet's experimental model of a page.
 
 **A finger or a stylus:**
 
-- † Moving one over the gutter, or off it, changes no preview. Lifting one takes no turn, unless the
-  gap that it pressed is already being tried by a tap. That a first tap does show a preview, and that
-  a second does drop the twig, is only tested.
+- † Moving one over the gutter, or off it, doesn't change a tap's preview. Lifting one takes no
+  turn, unless the gap that it pressed is already being tried by a tap. That a first tap does show a
+  preview, and that a second does drop the twig, is only tested.
 
 **A flip:**
 
@@ -252,7 +252,8 @@ keep it true.
 - Which way the water runs, in 144 windows with fonts from 9 to 72 pixels, and that a tall one has
   the whole canvas in view.
 - That nothing lies over a card's buttons, in 60 windows, half of them with toasts and a notice.
-- An emulated stylus, in every run of three taps, hovers and arrows, mixed with a finger and a mouse.
+- An emulated stylus, in runs of three taps, hovers and arrows, mixed with a finger and a mouse. If
+  it leaves the gutter during a mouse's preview, Chromium says that the mouse has left too.
 - Which sounds a turn makes. Nobody has listened to them.
 
 ## The code
