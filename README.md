@@ -128,6 +128,16 @@ Where it's silent, this page decides:
   make a bigger one. When it bursts, its leaves float on.
 - The boat fits any gap. Where no water leaves a junction, whatever floats there waits.
 
+## Limits
+
+- A browser that's killed within seconds of a win may lose it.
+- Restart can't be undone.
+- The site works only at the top of its host, and a link only in lower case.
+- A small phone that's held sideways has to scroll to the buttons, and large text makes the page
+  wider than a narrow phone.
+- On screens smaller than the promised two, figures may overlap, or hide moss or a leaf.
+- The words don't name the gap that's aimed at or hinted, so the game can't be played by ear.
+
 ## What's proved
 
 These hold for any gutter, twig and leaves, in calls that return. Working out the water, drifting
