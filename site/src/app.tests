@@ -115,8 +115,7 @@ test "random play doesn't break the page" {
 
 test "the whole game can be played through at par" {
   set_time_limit(180s)
-  tab = open_game()
-  tab.set_frame_rate(1)
+  tab = open_game(frame_rate: 1)
   for index, level in levels.all {
     if index > 0 { tab.click("Next gutter") }
     chart = level.chart()

@@ -1,15 +1,14 @@
 import test_tabs { BrowserTab, TestColor, css, wait }
 import ./narration
 import ./picture/passage
-import ./player { gap, moves, open_game, outlook, pixel, tap, touch, wait_for_ending }
+import ./player { gap, moves, open_game, outlook, phone, pixel, tap, touch, wait_for_ending }
 import ./rules/drift { Scene }
 import ./rules/levels { Level }
 
 with test_tabs
 
 test "on a phone, one tap tries a gap and a second drops the twig" {
-  tab = open_game()
-  tab.resize(360, 740)
+  tab = open_game(window: (360, 740))
   expect not tab.overflows_horizontally(css("html"))
   board = tab.bounding_box(css("canvas"))
   tap(tab, gap(2, 2, :left))
@@ -66,13 +65,12 @@ fn course_colors(tab: BrowserTab) -> List<TestColor> {
 }
 
 test "the picture keeps still for someone who asks for less motion" {
-  tab = open_game()
-  is_reduced = each(true, false)
-  tab.set_reduced_motion(is_reduced)
+  is_calm = each(true, false)
+  tab = open_game(is_calm: is_calm)
   wait(3s)
   before = course_colors(tab)
   wait(500ms)
-  expect (course_colors(tab) == before) == is_reduced
+  expect (course_colors(tab) == before) == is_calm
 }
 
 fn has_white_gauge(tab: BrowserTab, middle: Point) -> Bool {
@@ -190,9 +188,7 @@ fn shows_whole_outlook(tab: BrowserTab) -> Bool {
 }
 
 test "a tablet shows the whole of a preview, down to how to drop the twig" {
-  tab = open_game()
-  player.open_level(tab, 5)
-  tab.resize(768, 1024)
+  tab = open_game("/?gutter=breaking-point", window: (768, 1024))
   tap(tab, gap(0, 2, :right))
   expect outlook(tab).ends_with("Tap again to drop it.") and shows_whole_outlook(tab)
 }
@@ -218,10 +214,9 @@ fn canvas_number(tab: BrowserTab, name: Str) -> F64 {
 
 test "each level's wordiest preview fits any screen, and doesn't move the gutter" {
   set_time_limit(120s)
-  tab = open_game()
   (width, height) =
     each((320, 568), (390, 800), (667, 375), (740, 360), (720, 900), (1024, 768), (1280, 720))
-  tab.resize(width, height)
+  tab = open_game(window: (width, height))
   for index, level in levels.all {
     player.open_level(tab, index + 1)
     board = tab.bounding_box(css("canvas"))
@@ -245,17 +240,11 @@ fn colors_near(tab: BrowserTab, point: Point) -> List<TestColor> {
 const holding_color = TestColor { r: 247, g: 192, b: 101, a: 255 }
 const spilling_color = TestColor { r: 21, g: 96, b: 138, a: 255 }
 
-fn lamplight_at(width: Int, height: Int) -> BrowserTab {
-  tab = open_game()
-  tab.set_reduced_motion(true)
-  tab.resize(width, height, pixel_ratio: 2.0)
-  player.open_level(tab, 12)
-  tab
-}
+const lamplight = "/?gutter=home-by-lamplight"
 
 test "on a phone, the leaves of all three dams show" {
   set_time_limit(120s)
-  tab = lamplight_at(390, 700)
+  tab = open_game(lamplight, window: phone, pixel_ratio: 2.0, is_calm: true)
   for _ in 0..2 { tap(tab, gap(1, 1, :left)) }
   wait(2s)
   expect moves(tab) == "1"
@@ -267,12 +256,14 @@ test "on a phone, the leaves of all three dams show" {
 
 test "on a touch phone, all the leaves that float in Downpour 14 are painted" {
   set_time_limit(120s)
-  tab = test_tabs.open_blank_tab()
-  tab.add_touch_screen()
-  tab.set_reduced_motion(true)
-  tab.resize(390, 700, pixel_ratio: 2.0)
-  tab.visit("/?gutter=downpour-14")
-  tab.set_frame_rate(2)
+  tab = open_game(
+    "/?gutter=downpour-14",
+    window: phone,
+    pixel_ratio: 2.0,
+    has_touch: true,
+    is_calm: true,
+    frame_rate: 2,
+  )
   if each(false, true) { tab.press("f") }
   wait(1s)
   chart = player.chart_of(tab)
@@ -286,7 +277,7 @@ test "on a touch phone, all the leaves that float in Downpour 14 are painted" {
 
 test "on a wide screen, a spill's figure keeps off the twig on the curb" {
   set_time_limit(120s)
-  tab = lamplight_at(1280, 800)
+  tab = open_game(lamplight, window: (1280, 800), pixel_ratio: 2.0, is_calm: true)
   player.point_at(tab, gap(1, 1, :left))
   wait(1s)
   expect colors_near(tab, layout.spill_point(1) + Point(-30.0, 0.0)).has(spilling_color)
@@ -298,7 +289,7 @@ test "on a wide screen, a spill's figure keeps off the twig on the curb" {
 
 test "on a phone, moss shows beside just the narrow gaps, and a tap aims at the gap that's touched" {
   set_time_limit(240s)
-  tab = lamplight_at(390, 700)
+  tab = open_game(lamplight, window: phone, pixel_ratio: 2.0, is_calm: true)
   for _ in 0..2 { tap(tab, gap(1, 1, :left)) }
   wait(2s)
   chart = levels.all[11].chart()
@@ -331,11 +322,7 @@ test "a phone and a laptop leave the gutter the room that its figures were teste
     (1280, 800, false, 664.0),
     (1280, 800, true, 664.0),
   )
-  tab = test_tabs.open_blank_tab()
-  if has_touch { tab.add_touch_screen() }
-  tab.visit("/")
-  tab.set_frame_rate(1)
-  tab.resize(width, height)
+  tab = open_game(window: (width, height), has_touch: has_touch, frame_rate: 1)
   for number in 0..=levels.all.size {
     if number == 0 { player.sail(tab, "Downpour", 500) } else { player.open_level(tab, number) }
     box = tab.bounding_box(css("canvas"))

@@ -1,20 +1,17 @@
-import test_tabs { BrowserTab, css, open_tab }
-import ./player { level_name, moves, wait_for_ending, win_in }
+import test_tabs { BrowserTab, css }
+import ./player { level_name, moves, open_game, wait_for_ending, win_in }
 
 with test_tabs
 
-fn card_after_winning(slug: Str, par: Int, logbook: Str = "\{}") -> BrowserTab {
-  tab = open_tab("/?gutter={slug}")
-  tab.store(:local, "logbook", logbook)
-  tab.set_frame_rate(1)
+fn sail_home_in_par(tab: BrowserTab, par: Int) {
   win_in(tab, par)
   expect wait_for_ending(tab).starts_with("Safe home! {par} twig moves. It can't be done in fewer.")
-  tab
 }
 
 test "Next gutter deals the weather's next number" {
   set_time_limit(120s)
-  tab = card_after_winning("shower-17", 3)
+  tab = open_game("/?gutter=shower-17", frame_rate: 1)
+  sail_home_in_par(tab, 3)
   tab.click("Next gutter")
   expect level_name(tab) == "Shower 18" and moves(tab) == "0"
   expect tab.address() == "/?gutter=shower-18"
@@ -23,7 +20,8 @@ test "Next gutter deals the weather's next number" {
 
 test "after number 500, the card offers the list and no next gutter" {
   set_time_limit(120s)
-  tab = card_after_winning("downpour-500", 4)
+  tab = open_game("/?gutter=downpour-500", frame_rate: 1)
+  sail_home_in_par(tab, 4)
   expect tab.is_visible("That was the last Downpour.")
   expect tab.texts(css(".ending button")) == ["Sail again", "See them all"]
   tab.click("See them all")
@@ -33,7 +31,8 @@ test "after number 500, the card offers the list and no next gutter" {
 test "Home by Lamplight's card also offers the first Drizzle that isn't home" {
   set_time_limit(120s)
   logbook = `{"fewest_moves": {"Drizzle 1": 2, "Drizzle 3": 2, "Shower 2": 3}}`
-  tab = card_after_winning("home-by-lamplight", 4, logbook)
+  tab = open_game("/?gutter=home-by-lamplight", frame_rate: 1, logbook: logbook)
+  sail_home_in_par(tab, 4)
   expect tab.is_visible("That was the last gutter. You have 3 of 36 stars.")
   expect tab.texts(css(".ending button")) == ["Sail again", "See them all", "Sail Drizzle 2"]
   tab.double_click("Sail Drizzle 2")
@@ -42,6 +41,11 @@ test "Home by Lamplight's card also offers the first Drizzle that isn't home" {
 
 test "it offers none once every Drizzle is home" {
   set_time_limit(120s)
-  tab = card_after_winning("home-by-lamplight", 4, player.logbook_up_to("Drizzle", 500))
+  tab = open_game(
+    "/?gutter=home-by-lamplight",
+    frame_rate: 1,
+    logbook: player.logbook_up_to("Drizzle", 500),
+  )
+  sail_home_in_par(tab, 4)
   expect tab.texts(css(".ending button")) == ["Sail again", "See them all"]
 }

@@ -1,9 +1,9 @@
-import test_tabs { BrowserTab, css, open_tab, role, wait }
+import test_tabs { BrowserTab, css, role, wait }
 import ./narration
 import ./picture/layout
 import ./picture/passage
 import ./picture/point { Point }
-import ./player { gap, level_name, moves, outlook, pixel, tap, wait_for_ending }
+import ./player { gap, level_name, moves, open_game, outlook, phone, pixel, tap, wait_for_ending }
 import ./rules/chart { Chart }
 import ./rules/gutter { GapId }
 
@@ -12,13 +12,6 @@ with test_tabs
 const switch = "Flip the view"
 
 type Edge = top | bottom | left | right
-
-fn open_at(slug: Str, width: Int, height: Int) -> BrowserTab {
-  tab = open_tab("/?gutter={slug}")
-  tab.set_frame_rate(2)
-  tab.resize(width, height)
-  tab
-}
 
 fn switch_is_on(tab: BrowserTab) -> Bool {
   tab.click("Rules")
@@ -76,7 +69,7 @@ fn child_end(tab: BrowserTab) -> Edge? {
 
 test "on a phone, the switch sends the boat down the screen, in this gutter and the next" {
   set_time_limit(120s)
-  tab = open_at("after-the-storm", 390, 700)
+  tab = open_game(window: phone, frame_rate: 2)
   expect boat_end(tab) == :bottom and child_end(tab) == :top and not switch_is_on(tab)
   click_switch(tab)
   expect boat_end(tab) == :top and child_end(tab) == :bottom
@@ -91,14 +84,14 @@ test "on a phone, the switch sends the boat down the screen, in this gutter and 
 
 test "on a wide screen, a child in the last lane is flipped whole, and faces the boat" {
   set_time_limit(120s)
-  tab = open_at("one-twig-two-turns", 1280, 800)
+  tab = open_game("/?gutter=one-twig-two-turns", frame_rate: 2)
   expect boat_end(tab) == :left and child_end(tab) == :right
   tab.press("f")
   expect boat_end(tab) == :right and child_end(tab) == :left
 }
 
 test "F is listed with the keys, and like D does nothing behind a dialog" {
-  tab = player.open_game()
+  tab = open_game()
   tab.click("Rules")
   tab.click("Keys")
   expect tab.texts(css(".shortcuts dt")).has(switch)
@@ -113,7 +106,7 @@ test "F is listed with the keys, and like D does nothing behind a dialog" {
 }
 
 test "holding F flips once, and the browser's Find doesn't flip at all" {
-  tab = player.open_game()
+  tab = open_game()
   tab.key_down("f")
   tab.key_repeat("f")
   tab.key_up("f")
@@ -123,7 +116,7 @@ test "holding F flips once, and the browser's Find doesn't flip at all" {
 
 test "the browser remembers the switch, and a link doesn't carry it" {
   set_time_limit(120s)
-  tab = open_at("cloudburst", 1280, 800)
+  tab = open_game("/?gutter=cloudburst", frame_rate: 2)
   tab.click("Copy link")
   link = tab.copied() else panic("nothing was copied")
   tab.set_clipboard("")
@@ -134,14 +127,13 @@ test "the browser remembers the switch, and a link doesn't carry it" {
   expect boat_end(tab) == :right and switch_is_on(tab)
   tab.close()
 
-  friend = open_tab("/?gutter=cloudburst", browser: "friend")
-  friend.set_frame_rate(2)
+  friend = open_game("/?gutter=cloudburst", frame_rate: 2, browser: "friend")
   expect level_name(friend) == "11. Cloudburst" and boat_end(friend) == :left
   expect not switch_is_on(friend)
 }
 
 test "the small pictures in Gutters don't flip" {
-  tab = player.open_game()
+  tab = open_game()
   tab.click("Gutters")
   before = tab.bounding_boxes(css(".thumbnail circle"))
   tab.click("Close")
@@ -152,7 +144,7 @@ test "the small pictures in Gutters don't flip" {
 
 test "a flip ends a finger's preview, even one from another tab, so the next tap drops no twig" {
   set_time_limit(120s)
-  tab = open_at("after-the-storm", 390, 700)
+  tab = open_game(window: phone, frame_rate: 2)
   tap(tab, gap(1, 1, :left))
   expect outlook(tab).ends_with("Tap again to drop it.")
   match each("key", "switch", "other tab") {
@@ -167,7 +159,7 @@ test "a flip ends a finger's preview, even one from another tab, so the next tap
 }
 
 test "the view flips even if the browser can't save it" {
-  tab = open_at("after-the-storm", 390, 700)
+  tab = open_game(window: phone, frame_rate: 2)
   tab.set_storage_full(true)
   tab.press("f")
   expect switch_is_on(tab)
@@ -202,7 +194,7 @@ fn follow_hint(tab: BrowserTab) {
 
 test "F flips a wide screen, where the gold rings lead home in par" {
   set_time_limit(180s)
-  tab = open_at("shower-17", 1280, 800)
+  tab = open_game("/?gutter=shower-17", frame_rate: 2)
   tab.press("f")
   expect boat_end(tab) == :right and child_end(tab) == :left and switch_is_on(tab)
   tab.click("Hint")
@@ -214,7 +206,7 @@ test "F flips a wide screen, where the gold rings lead home in par" {
 
 test "a flip keeps the moves, the hint and the steps to undo, and isn't one itself" {
   set_time_limit(180s)
-  tab = open_at("downpour-500", 1280, 800)
+  tab = open_game("/?gutter=downpour-500", frame_rate: 2)
   follow_hint(tab)
   tab.click("Hint")
   (advice, ringed) = (outlook(tab), ringed_gap(tab))
@@ -242,7 +234,7 @@ fn holds_twig_over(tab: BrowserTab, middle: Point) -> Bool {
 
 test "flipped on a phone, Down aims down the screen, and F ends the preview" {
   set_time_limit(180s)
-  tab = open_at("home-by-lamplight", 390, 700)
+  tab = open_game("/?gutter=home-by-lamplight", window: phone, frame_rate: 2)
   Chart { gutter, start } = player.chart_of(tab)
   tab.press("f")
   expect layout.junction_point(gutter, start.boat) == layout.corner(0, 0)
@@ -263,7 +255,7 @@ test "flipped on a phone, Down aims down the screen, and F ends the preview" {
 
 test "flipped, a tap aims at the gap that's drawn under it" {
   set_time_limit(180s)
-  tab = open_at("home-by-lamplight", 390, 700)
+  tab = open_game("/?gutter=home-by-lamplight", window: phone, frame_rate: 2)
   Chart { gutter, start } = player.chart_of(tab)
   tab.press("f")
   for id in gutter.gap_ids() {
@@ -275,8 +267,7 @@ test "flipped, a tap aims at the gap that's drawn under it" {
 
 test "a flip shows at once while the boat sails home, and the result is the same" {
   set_time_limit(120s)
-  tab = open_at("after-the-storm", 1280, 800)
-  tab.set_frame_rate(10)
+  tab = open_game(frame_rate: 10)
   player.click_at(tab, gap(1, 1, :left))
   wait(1s)
   tab.press("f")

@@ -114,7 +114,7 @@ test "if every step takes a frame, a hint is for where the player has got to"
 test "a dealt gutter's first hint promises its par" {
   set_time_limit(120s)
   (slug, par) = each(("drizzle-1", 2), ("shower-17", 3), ("downpour-500", 4))
-  tab = test_tabs.open_tab("/?gutter={slug}")
+  tab = open_game("/?gutter={slug}")
   tab.click("Hint")
   expect outlook(tab).ends_with(" You can finish in {par} moves.")
 }

@@ -1,4 +1,4 @@
-import test_tabs { css, open_tab, wait }
+import test_tabs { css, wait }
 import ./narration
 import ./picture/layout
 import ./rules/chart { Chart }
@@ -16,7 +16,7 @@ test "the address follows the gutter, and opens it afresh in another browser" {
   tab.click("Drift")
   expect tab.address() == "/?gutter=cloudburst"
 
-  friend = open_tab(tab.address(), browser: "friend")
+  friend = open_game(tab.address(), browser: "friend")
   expect level_name(friend) == "11. Cloudburst" and friend.is_disabled("Undo")
   expect not friend.is_visible(no_such_gutter)
 }
@@ -29,7 +29,7 @@ test "a reload starts the same gutter afresh, though it's been won" {
 }
 
 test "changing gutters adds nothing to the history" {
-  tab = open_tab("/?gutter=cloudburst")
+  tab = open_game("/?gutter=cloudburst")
   tab.visit("/")
   open_level(tab, 5)
   open_level(tab, 7)
@@ -38,9 +38,8 @@ test "changing gutters adds nothing to the history" {
 }
 
 test "an address that names no gutter opens as the bare one does, and says so" {
-  tab = open_tab("/")
-  tab.store(:local, "logbook", `{"fewest_moves": {"After the Storm": 1}}`)
-  tab.visit("/?gutter={each("shower-501", "shower-0", "hail-1", "cloud", "")}")
+  slug = each("shower-501", "shower-0", "hail-1", "cloud", "")
+  tab = open_game("/?gutter={slug}", logbook: `{"fewest_moves": {"After the Storm": 1}}`)
   expect level_name(tab) == "2. One Twig, Two Turns" and tab.is_visible(no_such_gutter)
   expect tab.address() == "/?gutter=one-twig-two-turns"
 }
@@ -48,7 +47,7 @@ test "an address that names no gutter opens as the bare one does, and says so" {
 test "a parameter that another site has added does no harm" {
   (address, name) =
     each(("/?from=mail", "1. After the Storm"), ("/?from=mail&gutter=cloudburst", "11. Cloudburst"))
-  tab = open_tab(address)
+  tab = open_game(address)
   expect level_name(tab) == name and not tab.is_visible(no_such_gutter)
 }
 
@@ -66,17 +65,15 @@ test "Copy link copies the whole address, and leaves the voyage alone" {
 test "a friend's phone is dealt the same gutter, from its start" {
   set_time_limit(180s)
   Chart { gutter, start } = deal.level(:shower, 17).chart()
-  tab = open_tab("/?gutter=shower-17")
+  tab = open_game("/?gutter=shower-17")
   click_at(tab, layout.along_gap(gutter, gutter.gap_ids()[0], 0.5))
   tab.click("Copy link")
   expect moves(tab) == "1" and tab.is_visible("Copied.")
   link = tab.copied() else panic("nothing was copied")
   tab.close()
 
-  friend = test_tabs.open_blank_tab(browser: "phone")
-  friend.resize(390, 700)
-  friend.visit("/?{link.cut('?').1 else ""}")
-  friend.set_frame_rate(1)
+  friend =
+    open_game("/?{link.cut('?').1 else ""}", window: player.phone, frame_rate: 1, browser: "phone")
   wait(2s)
   expect level_name(friend) == "Shower 17" and friend.texts(css(".score dd")) == ["0", "3"]
   expect player.shows_boat(friend, 0, gutter.junctions[start.boat].lane)
@@ -93,7 +90,7 @@ RefusingCopier is Copier {
 }
 
 test "if the browser refuses, the link is shown to copy by hand" with Copier = RefusingCopier {} {
-  tab = open_tab("/?gutter=cloudburst")
+  tab = open_game("/?gutter=cloudburst")
   tab.click("Copy link")
   link = tab.value(css("dialog textarea"))
   expect link.starts_with("http") and link.ends_with("/?gutter=cloudburst")

@@ -98,9 +98,7 @@ test "choosing it starts afresh once the boat is home, or down a drain" {
 }
 
 test "a lost boat earns nothing, and a damaged logbook counts as empty" {
-  tab = open_game()
-  tab.store(:local, "logbook", "soggy")
-  tab.reload()
+  tab = open_game(logbook: "soggy")
   tab.click("Drift")
   tab.click("Drift")
   expect wait_for_ending(tab).starts_with("Down the drain")
@@ -116,9 +114,7 @@ test "a logbook that a player already has keeps each gutter's own result" {
       "Old Dam, New Dam": 9, "The Long Way Round": 10, "Cloudburst": 11, "Home by Lamplight": 12
     }}
     `
-  tab = open_game()
-  tab.store(:local, "logbook", logbook)
-  tab.reload()
+  tab = open_game(logbook: logbook)
   tab.click("Gutters")
   shown = tab.texts(css(".picker small"))
   for number in 1..=12 { expect shown[number - 1].ends_with(", best {number}") }
@@ -142,8 +138,7 @@ fn make_a_move(tab: BrowserTab) {
 
 test "a new player sails Drizzle 1 home by its hints, and it counts apart from the twelve" {
   set_time_limit(180s)
-  tab = open_game()
-  tab.set_frame_rate(1)
+  tab = open_game(frame_rate: 1)
   tab.click("Gutters")
   expect fields(tab) == ["1", "1", "1"] and tallies(tab) == [no_results, no_results, no_results]
   tab.click("Sail Drizzle")
@@ -178,8 +173,7 @@ test "a new player sails Drizzle 1 home by its hints, and it counts apart from t
 
 test "a weather keeps each gutter's best, and offers the lowest that isn't home" {
   set_time_limit(180s)
-  tab = open_game()
-  tab.set_frame_rate(1)
+  tab = open_game(frame_rate: 1)
   for wins in [[(1, 2), (3, 3)], [(1, 3), (3, 3)]] {
     for (number, count) in wins {
       sail(tab, "Drizzle", number)
@@ -205,8 +199,7 @@ test "a weather keeps each gutter's best, and offers the lowest that isn't home"
 test "the field reaches 500, and goes back to 1 once all are home" {
   (last, field, tally) =
     each((499, "500", "499 home, 1,497 stars"), (500, "1", "500 home, 1,500 stars"))
-  tab = open_game()
-  tab.store(:local, "logbook", player.logbook_up_to("Shower", last))
+  tab = open_game(logbook: player.logbook_up_to("Shower", last))
   tab.click("Gutters")
   expect fields(tab) == ["1", field, "1"] and tallies(tab) == [no_results, tally, no_results]
 }
@@ -232,8 +225,7 @@ test "anything but a number from 1 to 500 is refused, and the voyage is left as 
 }
 
 test "on a small phone, a refusal at the foot of the list is brought into view" {
-  tab = open_game()
-  tab.resize(320, 568)
+  tab = open_game(window: (320, 568))
   sail(tab, "Drizzle", 3)
   sail(tab, "Downpour", 0)
   (list, refusal) = (tab.bounding_box(css(".picker")), tab.bounding_box(css(".refusal")))
@@ -243,8 +235,7 @@ test "on a small phone, a refusal at the foot of the list is brought into view" 
 
 test "a dealt gutter opens with no wait, so a later choice stays" {
   set_time_limit(120s)
-  tab = open_game()
-  tab.set_frame_rate(1)
+  tab = open_game(frame_rate: 1)
   open_level(tab, 12)
   make_a_move(tab)
   tab.click("Gutters")
@@ -270,9 +261,7 @@ test "the field starts at the gutter that I'm in, and sailing it keeps the voyag
 
 test "results from before there were weathers carry over" {
   set_time_limit(120s)
-  tab = open_game()
-  tab.store(:local, "logbook", `{"fewest_moves": {"After the Storm": 1, "One Twig, Two Turns": 3}}`)
-  tab.visit("/")
+  tab = open_game(logbook: `{"fewest_moves": {"After the Storm": 1, "One Twig, Two Turns": 3}}`)
   expect level_name(tab) == "3. The First Dam"
   expect results(tab) == ["5 of 36 stars", "Par 1, best 1", "Par 2, best 3"]
   sail(tab, "Drizzle", 1)
@@ -285,8 +274,7 @@ test "results from before there were weathers carry over" {
 
 test "two tabs in different weathers each save under their own gutter" {
   set_time_limit(180s)
-  (one, other) = (open_game(), open_game())
-  for tab in [one, other] { tab.set_frame_rate(1) }
+  (one, other) = (open_game(frame_rate: 1), open_game(frame_rate: 1))
   sail(one, "Drizzle", 7)
   sail(other, "Shower", 7)
   win_in(one, 2)

@@ -1,5 +1,5 @@
 // What a player does and sees, for the page's tests.
-import test_tabs { BrowserTab, TestColor, css, open_tab, wait }
+import test_tabs { BrowserTab, TestColor, css, open_blank_tab }
 import ./picture/camera { Camera, Screen }
 import ./picture/layout
 import ./picture/point { Point }
@@ -11,9 +11,27 @@ import ./rules/level_id
 import ./rules/solving { solve }
 import ./rules/voyage { Turn }
 
-pub fn open_game() -> BrowserTab {
-  tab = open_tab("/")
-  tab.set_frame_rate(4)
+pub const phone = (390, 700)
+
+// Opens the page in a new tab. `window` is 1280 by 800 unless it's given, and `logbook` is what's
+// already saved. Every frame has to be painted, so a long test asks for fewer of them.
+pub fn open_game(
+  address: Str = "/",
+  window: (Int, Int)? = none,
+  pixel_ratio: F64 = 1.0,
+  has_touch: Bool = false,
+  is_calm: Bool = false,
+  frame_rate: Int = 4,
+  logbook: Str? = none,
+  browser: Str = "tab",
+) -> BrowserTab {
+  tab = open_blank_tab(browser: browser)
+  if window is some((width, height)) { tab.resize(width, height, pixel_ratio: pixel_ratio) }
+  if has_touch { tab.add_touch_screen() }
+  if is_calm { tab.set_reduced_motion(true) }
+  if logbook is not none { tab.store(:local, "logbook", logbook) }
+  tab.visit(address)
+  tab.set_frame_rate(frame_rate)
   tab
 }
 
