@@ -6,7 +6,6 @@ import ./player {
 }
 
 import ./rules/levels
-import ./rules/solving { solve }
 
 with test_tabs
 
@@ -118,18 +117,8 @@ test "the whole game can be played through at par" {
   tab = open_game(frame_rate: 1)
   for index, level in levels.all {
     if index > 0 { tab.click("Next gutter") }
-    chart = level.chart()
-    :found(plan) = solve(chart.gutter, chart.start) else panic("there's no way home")
-    var moves_left = level.par
-    for turn in plan {
-      if turn is :drop(id) {
-        click_at(tab, layout.along_gap(chart.gutter, id, 0.5))
-        moves_left -= 1
-      } else if moves_left > 0 {
-        tab.click("Drift")
-      }
-    }
-
+    expect level_name(tab) == "{index + 1}. {level.name}"
+    player.win_in(tab, level.par)
     expect wait_for_ending(tab).starts_with("Safe home! {level.par} twig move")
   }
 

@@ -56,21 +56,19 @@ test "keys do nothing to the gutter behind a dialog" {
   expect tab.is_disabled("Undo")
 }
 
-// Some pixels along the boat's dashed course.
-fn course_colors(tab: BrowserTab) -> List<TestColor> {
-  List.filled_by(
-    6,
-    i => player.color_at(tab, gap(0, 2, :left).toward(layout.corner(1, 1), 0.4 + 0.06 * F64(i))),
-  )
+// Some pixels along the boat's dashed course, between two points of the street.
+fn course_colors(tab: BrowserTab, from: Point, to: Point) -> List<TestColor> {
+  List.filled_by(6, i => player.color_at(tab, from.toward(to, 0.4 + 0.06 * F64(i))))
 }
 
 test "the picture keeps still for someone who asks for less motion" {
   is_calm = each(true, false)
   tab = open_game(is_calm: is_calm)
   wait(3s)
-  before = course_colors(tab)
+  (from, to) = (gap(0, 2, :left), layout.corner(1, 1))
+  before = course_colors(tab, from, to)
   wait(500ms)
-  expect (course_colors(tab) == before) == is_calm
+  expect (course_colors(tab, from, to) == before) == is_calm
 }
 
 fn has_white_gauge(tab: BrowserTab, middle: Point) -> Bool {
@@ -78,8 +76,7 @@ fn has_white_gauge(tab: BrowserTab, middle: Point) -> Bool {
 }
 
 fn has_gold_dashes(tab: BrowserTab, from: Point, to: Point) -> Bool {
-  colors = List.filled_by(6, i => player.color_at(tab, from.toward(to, 0.4 + 0.06 * F64(i))))
-  colors.any(color => color.r > 240 and color.g > 190 and color.b < 110)
+  course_colors(tab, from, to).any(player.is_gold)
 }
 
 test "the gauges and the boat's course follow the gap that's being tried" {

@@ -179,8 +179,7 @@ fn ringed_gap(tab: BrowserTab) -> GapId? {
     middle = player.pixel_for(camera, layout.along_gap(gutter, id, 0.5))
     [0.0, 2.0, 4.0].all(angle => {
       at = middle + Point.polar(angle, 32.0 * camera.scale)
-      color = tab.color_at(css("canvas"), at.x, at.y)
-      color.r > 240 and color.g > 190 and color.b < 110
+      player.is_gold(tab.color_at(css("canvas"), at.x, at.y))
     })
   })
 }

@@ -5,8 +5,7 @@ import ./player { click_at, color_at, open_game, open_level, outlook }
 with test_tabs
 
 fn is_ringed(tab: BrowserTab, center: Point) -> Bool {
-  color = color_at(tab, center + Point(0.0, -32.0))
-  color.r > 240 and color.g > 190 and color.b < 110
+  player.is_gold(color_at(tab, center + Point(0.0, -32.0)))
 }
 
 test "a hint goes after the next turn, and a new one starts from there" {

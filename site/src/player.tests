@@ -8,7 +8,7 @@ import ./rules/fork { Side }
 import ./rules/gutter { Gutter }
 import ./rules/chart { Chart }
 import ./rules/level_id
-import ./rules/solving { solve }
+import ./rules/solving { promised_moves, solve }
 import ./rules/voyage { Turn }
 
 pub const phone = (390, 700)
@@ -118,6 +118,9 @@ pub fn color_at(tab: BrowserTab, point: Point) -> TestColor {
   tab.color_at(css("canvas"), at.x, at.y)
 }
 
+// The color of a hint's ring, and of a course that leads home.
+pub fn is_gold(color: TestColor) -> Bool { color.r > 240 and color.g > 190 and color.b < 110 }
+
 // Looks for the boat's white sail, which stays upright whichever way the water runs.
 pub fn shows_boat(tab: BrowserTab, column: Int, lane: Int) -> Bool {
   at = pixel(tab, layout.corner(column, lane)) + Point(-4.0, -17.0) * camera_of(tab).scale
@@ -153,8 +156,9 @@ fn plan_of(count: Int, gutter: Gutter, start: Scene) -> List<Turn> {
   for id in gutter.gap_ids() { openings.push([:drop(id)]) }
   for opening in openings {
     scene = opening.first().map(turn => turn.applied_to(start).drifted(gutter)) else start
-    :found(rest) = solve(gutter, scene) else continue
-    if opening.size + rest.count(turn => turn is :drop(_)) == count { return opening + rest }
+    verdict = solve(gutter, scene)
+    :found(rest) = verdict else continue
+    if promised_moves(verdict) == count - opening.size { return opening + rest }
   }
 
   panic("no opening leads home in that many moves")

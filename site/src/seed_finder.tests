@@ -5,6 +5,7 @@ import ./rules/chart { Chart }
 import ./rules/deal { Weather }
 import ./rules/search { Search }
 import ./rules/sketch
+import ./rules/solving { promised_moves }
 import ./rules/vetting
 
 // The Long Way Round has the most of the twelve. With no more, no hint takes much longer than
@@ -15,9 +16,7 @@ const most_positions = 4159
 fn has_par(chart: Chart, par: Int) -> Bool {
   var search = Search(chart.gutter, chart.start)
   for _ in 0..most_positions {
-    if search.advance() is some(verdict) {
-      return verdict is :found(plan) and plan.count(turn => turn is :drop(_)) == par
-    }
+    if search.advance() is some(verdict) { return promised_moves(verdict) == par }
   }
 
   false

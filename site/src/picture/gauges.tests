@@ -1,6 +1,7 @@
 import ../narration
 import ../rules/chart { Chart }
 import ../rules/fork { Side }
+import ../rules/gutter { gap_at }
 import ../rules/levels
 
 const picture = `
@@ -46,11 +47,6 @@ test "the dam with fewer leaves bursts, under the water that the other turns asi
   expect between_dams(2, 1, 3) == ["2 ≤ 2", "3 > 1", "3"]
   expect between_dams(2, 1, 4) == ["2 ≤ 2", "3 > 1", "3", "spills 1"]
   expect between_dams(1, 3, 3) == ["3 > 1", "3", "1 ≤ 3"]
-}
-
-fn gap_at(gutter: Gutter, column: Int, lane: Int, side: Side) -> GapId {
-  from = gutter.junctions.find_where(it => it.column == column and it.lane == lane)
-  GapId { from: from else panic("there's no such junction"), side }
 }
 
 fn last_two_dams(gutter: Gutter, scene: Scene) -> List<Text> {

@@ -2,6 +2,7 @@ import random
 import ../rules/chart { Chart }
 import ../rules/deal { Weather }
 import ../rules/fork { Side }
+import ../rules/gutter { gap_at, junction_at }
 import ../rules/levels
 import ./camera { Screen, tall, wide }
 import ./passage { Pose }
@@ -272,13 +273,7 @@ fn most_hidden(camera: Camera, gutter: Gutter, scene: Scene, labels: [Label]) ->
 }
 
 fn afloat_at(gutter: Gutter, scene: Scene, column: Int, lane: Int) -> Int {
-  at = gutter.junctions.find_where(it => (it.column, it.lane) == (column, lane))
-  scene.leaves.count(leaf => leaf is :afloat(junction) and junction == at)
-}
-
-fn gap_at(gutter: Gutter, column: Int, lane: Int, side: Side) -> GapId {
-  from = gutter.junctions.find_where(it => (it.column, it.lane) == (column, lane))
-  GapId { from: from else panic("there's no such junction"), side }
+  scene.leaves.count(leaf => leaf == :afloat(junction_at(gutter, column, lane)))
 }
 
 test "on a phone, Downpour 14 opens with three leaves to be seen past its dam" {

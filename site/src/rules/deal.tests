@@ -2,7 +2,7 @@ import codec
 import sha256
 import ./chart { Chart }
 import ./levels { marks, written_marks }
-import ./solving { fewest_moves }
+import ./solving { fewest_moves, promised_moves, solve }
 import ./vetting
 import ./gutter { Kind }
 
@@ -17,7 +17,7 @@ test "every dealt gutter can be brought home in its par and no fewer, but not wi
   for number in first..first + 50 {
     dealt = level(weather, number)
     chart = dealt.chart()
-    expect dealt.par == par and vetting.best_moves(chart.gutter, chart.start) == par
+    expect dealt.par == par and promised_moves(solve(chart.gutter, chart.start)) == par
     expect vetting.needs_its_leaves(chart, par)
   }
 }

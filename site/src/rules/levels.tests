@@ -1,6 +1,7 @@
 import ./drift { Scene }
 import ./gutter { Gutter }
 import ./solving { fewest_moves, solve }
+import ./vetting { without_leaves_afloat }
 import ./voyage { Voyage }
 
 fn best_voyage(gutter: Gutter, start: Scene) -> Voyage? {
@@ -63,7 +64,7 @@ test "no level can be sailed under par" {
 test "where leaves are drifting, par can't be made without them" {
   level = all[each(0..all.size)]
   Chart { gutter, start } = level.chart()
-  swept = Scene { ..start, leaves: start.leaves.filter(leaf => leaf is :lodged(_)) }
+  swept = without_leaves_afloat(start)
   if swept != start {
     expect not (fewest_moves(gutter, swept) is some(moves) and moves <= level.par)
   }

@@ -3,7 +3,7 @@ import ./chart { Chart }
 import ./drift { Leaf }
 import ./gutter { Gap, GapId, Junction, Kind }
 import ./levels
-import ./solving { fewest_moves, solve }
+import ./solving { fewest_moves, promised_moves, solve }
 import ./voyage { Voyage }
 
 const two_drains = `
@@ -39,12 +39,6 @@ test "a search that has its verdict keeps to it" {
   var search = Search(gutter, start)
   while search.advance() is none {}
   for _ in 0..50 { expect search.advance() == solve(gutter, start) }
-}
-
-// The moves that a hint promises, counted as the page counts them.
-fn promised_moves(verdict: Verdict) -> Int? {
-  :found(plan) = verdict else return none
-  plan.count(turn => turn is :drop(_))
 }
 
 // Sets a hint beside the exhaustive search, and plays its plan out.

@@ -10,6 +10,12 @@ pub fn solve(gutter: Gutter, scene: Scene) -> Verdict {
   }
 }
 
+// The moves in a verdict's plan, counted as the page counts them. It's none if there's no way home.
+pub fn promised_moves(verdict: Verdict) -> Int? {
+  :found(plan) = verdict else return none
+  plan.count(turn => turn is :drop(_))
+}
+
 // Tries every gap, at every moment, with one move more in each round. It returns none if there's no
 // way home.
 pub fn fewest_moves(gutter: Gutter, start: Scene) -> Int? {

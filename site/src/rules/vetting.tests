@@ -2,7 +2,7 @@
 import ./chart { Chart }
 import ./drift { Scene }
 import ./gutter { Gutter }
-import ./solving { solve }
+import ./solving { promised_moves, solve }
 
 // Gaps lead to every junction from the first column, and on from all but a drain or the puddle.
 pub fn is_joined_up(gutter: Gutter) -> Bool {
@@ -25,18 +25,13 @@ pub fn has_one_home_at_its_end(gutter: Gutter) -> Bool {
 
 pub fn drains(gutter: Gutter) -> Int { gutter.junctions.count(junction => junction.kind == :drain) }
 
-// The proved search's count of the fewest moves, which is none if there's no way home.
-pub fn best_moves(gutter: Gutter, start: Scene) -> Int? {
-  :found(plan) = solve(gutter, start) else return none
-  plan.count(turn => turn is :drop(_))
-}
-
 pub fn without_leaves_afloat(start: Scene) -> Scene {
   Scene { ..start, leaves: start.leaves.filter(leaf => leaf is :lodged(_)) }
 }
 
 pub fn needs_its_leaves(chart: Chart, par: Int) -> Bool {
-  not (best_moves(chart.gutter, without_leaves_afloat(chart.start)) is some(moves) and moves <= par)
+  by_hand = promised_moves(solve(chart.gutter, without_leaves_afloat(chart.start)))
+  not (by_hand is some(moves) and moves <= par)
 }
 
 // Like the twelve, it runs along the curb, is no mere thread, and starts wet but not spilling.
