@@ -25,16 +25,11 @@ def covered(tab):
     })()""")
 
 
-def drop(tab, *gap):
-    for _ in range(2):
-        tab.click(tab.gap(*gap), "touch")
-
-
 def win_home_by_lamplight(tab):
-    drop(tab, 1, 1, "left")
+    tab.drop_by_finger(1, 1, "left")
     tab.press("d")
     for gap in [(2, 2, "left"), (3, 3, "left"), (7, 5, "right")]:
-        drop(tab, *gap)
+        tab.drop_by_finger(*gap)
     expect((tab.stars(), tab.moves()), ("3 of 3 stars", 4))
 
 
@@ -54,7 +49,7 @@ def either_end_of_sail_drizzle_takes_a_tap(tab):
 
 
 def win_after_the_storm(tab):
-    drop(tab, 0, 2, "left")
+    tab.drop_by_finger(0, 2, "left")
     tab.stars()
 
 
@@ -68,7 +63,7 @@ def expect_clear_on_any_screen(tab, draw):
     windows = [(800, 304), (568, 270), (320, 480)]
     windows += [(draw.randint(280, 1000), draw.randint(220, 800)) for _ in range(7)]
     for (width, height), font in zip(windows, [16] * 6 + [9, 20, 24, 32]):
-        tab.ask("Page.setFontSizes", fontSizes={"standard": font})
+        tab.set_font(font)
         tab.resize(width, height)
         tab.frames(2)
         expect((width, height, font, covered(tab)), (width, height, font, []))
@@ -80,7 +75,6 @@ def each_card_is_clear_on_any_screen_with_messages_or_without(tab):
         ("home-by-lamplight", win_home_by_lamplight), ("after-the-storm", win_after_the_storm),
         ("after-the-storm", go_down_a_drain),
     ]:
-        tab.ask("Page.setFontSizes", fontSizes={"standard": 16})
         tab.open(slug, 800, 600, has_touch=True)
         end_voyage(tab)
         expect_clear_on_any_screen(tab, draw)

@@ -99,11 +99,15 @@ class Tab:
         self.ask("Emulation.setDeviceMetricsOverride",
                  width=width, height=height, deviceScaleFactor=pixel_ratio, mobile=False)
 
-    def open(self, slug, width, height, is_flipped=False, has_touch=False):
+    def set_font(self, pixels):
+        self.ask("Page.setFontSizes", fontSizes={"standard": pixels})
+
+    def open(self, slug, width, height, is_flipped=False, has_touch=False, font=16):
         """Opens a gutter with nothing saved, and with less motion, so that the picture is still."""
         self.ask("Page.navigate", url="about:blank")
         self.ask("Storage.clearDataForOrigin", origin=self.origin, storageTypes="local_storage")
         self.resize(width, height)
+        self.set_font(font)
         self.ask("Emulation.setTouchEmulationEnabled", enabled=has_touch)
         self.ask("Emulation.setEmulatedMedia",
                  features=[{"name": "prefers-reduced-motion", "value": "reduce"}])
@@ -161,3 +165,7 @@ class Tab:
         for step in ["mousePressed", "mouseReleased"]:
             self.ask("Input.dispatchMouseEvent", type=step, x=at[0], y=at[1], button="left",
                      clickCount=count, pointerType=pointer)
+
+    def drop_by_finger(self, column, lane, side):
+        for _ in range(2):
+            self.click(self.gap(column, lane, side), "touch")

@@ -23,10 +23,6 @@ def shows_whole_canvas(tab):
     }""")
 
 
-def set_font(tab, pixels):
-    tab.ask("Page.setFontSizes", fontSizes={"standard": pixels})
-
-
 def place_of(tab, color):
     """How far across and down the canvas the middle of a color's pixels is, each from 0 to 1."""
     return tab.run(f"""{{
@@ -53,8 +49,7 @@ def on_a_short_phone_the_water_runs_up_or_down(tab):
     expect((direction(tab), ends(tab)), ("up", ({"bottom"}, {"top"})))
     tab.open("after-the-storm", 375, 553, is_flipped=True, has_touch=True)
     expect((direction(tab), ends(tab)), ("down", ({"top"}, {"bottom"})))
-    for _ in range(2):
-        tab.click(tab.gap(0, 2, "left"), "touch")
+    tab.drop_by_finger(0, 2, "left")
     expect(tab.stars(), "3 of 3 stars")
 
 
@@ -72,8 +67,7 @@ def flipped_the_water_and_the_down_key_run_down(tab):
         ("breaking-point", 412, 620, 16), ("a-light-touch", 412, 620, 16),
         ("home-by-lamplight", 320, 568, 16), ("home-by-lamplight", 390, 700, 20),
     ]:
-        set_font(tab, font)
-        tab.open(slug, width, height, is_flipped=True, has_touch=True)
+        tab.open(slug, width, height, is_flipped=True, has_touch=True, font=font)
         expect(direction(tab), "down")
         tab.resize(width, height, pixel_ratio=2)  # Otherwise the twig is too thin to find.
         rows = []
@@ -89,8 +83,7 @@ def in_any_window(tab):
     for font in FONTS:
         for is_flipped in [False, True]:
             slug = draw.choice(GUTTERS)
-            set_font(tab, font)
-            tab.open(slug, 600, 600, is_flipped, has_touch=draw.random() < 0.5)
+            tab.open(slug, 600, 600, is_flipped, has_touch=draw.random() < 0.5, font=font)
             windows = [(600, 601), (600, 600), (601, 600), (320, 568), (375, 553), (568, 320)]
             windows += [(draw.randint(280, 900), draw.randint(280, 900)) for _ in range(6)]
             for width, height in windows:
