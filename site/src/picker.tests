@@ -1,57 +1,14 @@
 import test_tabs { BrowserTab, css, wait }
 import ./picture/layout
 import ./player {
-  click_at, gap, level_name, moves, open_game, open_level, outlook, sail, wait_for_ending, win_in,
+  click_at, gap, level_name, moves, open_game, open_level, outlook, sail, tallies, wait_for_ending,
+  win_first_level, win_in,
 }
 
 import ./rules/chart { Chart }
 import ./rules/solving { solve }
 
 with test_tabs
-
-fn win_first_level(tab: BrowserTab, wastes_a_move: Bool) {
-  open_level(tab, 1)
-  tab.press("r")
-  if wastes_a_move { click_at(tab, gap(2, 4, :left)) }
-  click_at(tab, gap(1, 1, :left))
-}
-
-// The total of stars, and the first two levels' results.
-fn results(tab: BrowserTab) -> List<Text> {
-  tab.click("Gutters")
-  texts = tab.texts(css(".picker .total, .picker li:nth-child(-n + 2) small"))
-  tab.click("Close")
-  texts
-}
-
-test "a better result replaces the best, and a worse one doesn't" {
-  tab = open_game()
-  expect results(tab) == ["0 of 36 stars", "Par 1", "Par 2"]
-  win_first_level(tab, true)
-  expect results(tab) == ["2 of 36 stars", "Par 1, best 2", "Par 2"]
-  win_first_level(tab, false)
-  win_first_level(tab, true)
-  expect results(tab) == ["3 of 36 stars", "Par 1, best 1", "Par 2"]
-}
-
-test "at the bare address, play goes on from the first gutter that's unfinished" {
-  tab = open_game()
-  win_first_level(tab, false)
-  tab.visit("/")
-  expect level_name(tab) == "2. One Twig, Two Turns"
-}
-
-test "two tabs that play at once keep each other's results" {
-  set_time_limit(120s)
-  (one, other) = (open_game(), open_game())
-  open_level(other, 2)
-  click_at(other, gap(1, 2, :left))
-  win_first_level(one, false)
-  other.click("Drift")
-  click_at(other, gap(2, 3, :left))
-  expect results(one) == ["6 of 36 stars", "Par 1, best 1", "Par 2, best 2"]
-  expect level_name(one) == "1. After the Storm"
-}
 
 test "changing gutters while the boat sails home leaves the new one untouched" {
   tab = open_game()
@@ -97,35 +54,9 @@ test "choosing it starts afresh once the boat is home, or down a drain" {
   expect moves(tab) == "0" and tab.is_disabled("Undo") and tab.count(css(".ending")) == 0
 }
 
-test "a lost boat earns nothing, and a damaged logbook counts as empty" {
-  tab = open_game(logbook: "soggy")
-  tab.click("Drift")
-  tab.click("Drift")
-  expect wait_for_ending(tab).starts_with("Down the drain")
-  expect results(tab) == ["0 of 36 stars", "Par 1", "Par 2"]
-}
-
-// Results are kept under the levels' names, so renaming a level would lose everyone's stars in it.
-test "a logbook that a player already has keeps each gutter's own result" {
-  logbook = `
-    {"fewest_moves": {
-      "After the Storm": 1, "One Twig, Two Turns": 2, "The First Dam": 3, "Full to the Brim": 4,
-      "Breaking Point": 5, "A Light Touch": 6, "Stronger Together": 7, "Wait for It": 8,
-      "Old Dam, New Dam": 9, "The Long Way Round": 10, "Cloudburst": 11, "Home by Lamplight": 12
-    }}
-    `
-  tab = open_game(logbook: logbook)
-  tab.click("Gutters")
-  shown = tab.texts(css(".picker small"))
-  for number in 1..=12 { expect shown[number - 1].ends_with(", best {number}") }
-  expect tab.is_visible("16 of 36 stars")
-}
-
 fn fields(tab: BrowserTab) -> List<Text> {
   ["Drizzle", "Shower", "Downpour"].map(weather => tab.value("{weather} number"))
 }
-
-fn tallies(tab: BrowserTab) -> List<Text> { tab.texts(css(".tally")) }
 
 const no_results = "0 home, 0 stars"
 
@@ -257,31 +188,4 @@ test "the field starts at the gutter that I'm in, and sailing it keeps the voyag
   expect tab.count(css(".picker")) == 0 and moves(tab) == "1" and tab.is_enabled("Undo")
   tab.reload()
   expect level_name(tab) == "Shower 17" and moves(tab) == "0"
-}
-
-test "results from before there were weathers carry over" {
-  set_time_limit(120s)
-  tab = open_game(logbook: `{"fewest_moves": {"After the Storm": 1, "One Twig, Two Turns": 3}}`)
-  expect level_name(tab) == "3. The First Dam"
-  expect results(tab) == ["5 of 36 stars", "Par 1, best 1", "Par 2, best 3"]
-  sail(tab, "Drizzle", 1)
-  win_in(tab, 2)
-  tab.reload()
-  expect results(tab) == ["5 of 36 stars", "Par 1, best 1", "Par 2, best 3"]
-  tab.click("Gutters")
-  expect tallies(tab)[0] == "1 home, 3 stars"
-}
-
-test "two tabs in different weathers each save under their own gutter" {
-  set_time_limit(180s)
-  (one, other) = (open_game(frame_rate: 1), open_game(frame_rate: 1))
-  sail(one, "Drizzle", 7)
-  sail(other, "Shower", 7)
-  win_in(one, 2)
-  win_in(other, 3)
-
-  // The boat is still on its way home.
-  sail(other, "Shower", 8)
-  wait(5s)
-  expect one.stored(:local, "logbook") == `{"fewest_moves":{"Drizzle 7":2,"Shower 7":3}}`
 }

@@ -58,6 +58,9 @@ pub fn moves(tab: BrowserTab) -> Text { tab.texts(css(".score dd"))[0] }
 
 pub fn outlook(tab: BrowserTab) -> Text { tab.texts(css(".outlook"))[0] }
 
+// Each weather's results, while Gutters is open.
+pub fn tallies(tab: BrowserTab) -> List<Text> { tab.texts(css(".tally")) }
+
 // The middle of the gap that leaves a junction on one side.
 pub fn gap(column: Int, lane: Int, side: Side) -> Point {
   layout.corner(column, lane).toward(layout.corner(column + 1, lane + side.lane_step), 0.5)
@@ -133,6 +136,13 @@ pub fn shows_water(tab: BrowserTab, column: Int, lane: Int, side: Side) -> Bool 
   downstream = (gap(column, lane, side) - layout.corner(column, lane)).unit()
   color = color_at(tab, gap(column, lane, side) + downstream * 16.0 - downstream.across() * 5.0)
   color.b > 130 and color.b > color.r + 50
+}
+
+pub fn win_first_level(tab: BrowserTab, wastes_a_move: Bool) {
+  open_level(tab, 1)
+  tab.press("r")
+  if wastes_a_move { click_at(tab, gap(2, 4, :left)) }
+  click_at(tab, gap(1, 1, :left))
 }
 
 // Plays a gutter from its start until the way is clear, in its par or one move more.
