@@ -1,7 +1,7 @@
 import test_tabs { css, role, wait }
 import ./picture/layout
 import ./player {
-  click_at, gap, level_name, moves, open_game, outlook, point_at, shows_boat, shows_water,
+  click_at, drop_at, gap, level_name, moves, open_game, outlook, point_at, shows_boat, shows_water,
   wait_for_ending,
 }
 
@@ -26,6 +26,33 @@ test "a wasted move costs a star" {
   click_at(tab, gap(1, 1, :left))
   expect wait_for_ending(tab) == "Safe home! 2 twig moves. It can be done in 1."
   expect tab.is_visible(role(:img, "2 of 3 stars"))
+}
+
+test "a second click on the twig's own gap is a drift, and costs nothing" {
+  tab = open_game("/?gutter=one-twig-two-turns")
+  drop_at(tab, 0, 3, :left)
+  expect moves(tab) == "1"
+  expect outlook(tab)
+    == "Left alone, the boat meets a drain in 3 turns. 1 unit spills over the curb."
+  wait(1s)
+  drop_at(tab, 0, 3, :left)
+  expect moves(tab) == "1"
+    and outlook(tab).starts_with("Left alone, the boat meets a drain in 2 turns.")
+  drop_at(tab, 2, 3, :left)
+  expect wait_for_ending(tab) == "Safe home! 2 twig moves. It can't be done in fewer."
+  expect tab.is_visible(role(:img, "3 of 3 stars"))
+}
+
+test "Restart can't be undone" {
+  tab = open_game("/?gutter=breaking-point")
+  tab.click("Drift")
+  drop_at(tab, 0, 2, :right)
+  tab.click("Drift")
+  drop_at(tab, 3, 1, :left)
+  expect moves(tab) == "2"
+  for key in ["r", "z"] { tab.press(key) }
+  expect moves(tab) == "0" and tab.is_disabled("Undo")
+  expect outlook(tab) == "Left alone, the boat meets a drain in 5 turns."
 }
 
 test "drifting is free, keeps left on a tie, and can be taken back from the drain" {

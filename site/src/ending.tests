@@ -1,4 +1,4 @@
-import test_tabs { BrowserTab, css }
+import test_tabs { BrowserTab, css, role }
 import ./player { level_name, moves, open_game, wait_for_ending, win_in }
 
 with test_tabs
@@ -48,4 +48,17 @@ test "it offers none once every Drizzle is home" {
   )
   sail_home_in_par(tab, 4)
   expect tab.texts(css(".ending button")) == ["Sail again", "See them all"]
+}
+
+test "a win that can't be saved says so on the card, above its buttons" {
+  tab = open_game()
+  tab.set_storage_full(true)
+  player.drop_at(tab, 0, 2, :left)
+  expect wait_for_ending(tab).starts_with("Safe home!")
+    and tab.is_visible(role(:img, "3 of 3 stars"))
+  notice = css(".ending .warnings", showing: "Your changes couldn't be saved on this device.")
+  (words, buttons) = (tab.bounding_box(notice), tab.bounding_box(css(".ending .row")))
+  expect words.y + words.height <= buttons.y
+  tab.click("Next gutter")
+  expect level_name(tab) == "2. One Twig, Two Turns"
 }

@@ -50,6 +50,20 @@ test "a hint owns up when par, or home, is out of reach" {
   expect outlook(tab) == "There's no way home from here. Undo, or restart."
 }
 
+test "drifting changes nothing for a stranded boat, but a hint still finds the way home" {
+  tab = open_game("/?gutter=full-to-the-brim")
+  player.drop_at(tab, 0, 4, :left)
+  expect outlook(tab) == "Left alone, the boat is stranded. 4 units spill over the curb."
+  stranded = tab.screen()
+  for _ in 0..3 { tab.click("Drift") }
+  expect tab.screen() == stranded
+  tab.click("Hint")
+  expect outlook(tab)
+    == "Drop the twig in the gold ring. You can finish in 1 more move, 2 in all, or go back to make par."
+  tab.click("Undo")
+  expect player.moves(tab) == "0" and tab.is_disabled("Undo")
+}
+
 // A device on which the search's next few steps each overrun their frame. A click takes some
 // frames.
 type SlowPace { slow_steps: Int = 12 }

@@ -1,8 +1,9 @@
-import test_tabs { BrowserTab, css, wait }
+import test_tabs { BrowserTab, css, role, wait }
 import ./player {
-  click_at, gap, level_name, open_game, open_level, sail, tallies, wait_for_ending, win_first_level,
-  win_in,
+  click_at, drop_at, gap, level_name, moves, open_game, open_level, outlook, sail, tallies,
+  wait_for_ending, win_first_level, win_in,
 }
+import ./rules/levels
 
 with test_tabs
 
@@ -22,6 +23,39 @@ test "a better result replaces the best, and a worse one doesn't" {
   win_first_level(tab, false)
   win_first_level(tab, true)
   expect results(tab) == ["3 of 36 stars", "Par 1, best 1", "Par 2"]
+}
+
+test "the count of moves turns orange past par, and two moves over earn one star" {
+  tab = open_game("/?gutter=one-twig-two-turns")
+  drop_at(tab, 0, 3, :left)
+  expect tab.count(css(".score .over")) == 0
+  drop_at(tab, 0, 3, :right)
+  expect outlook(tab) == "Left alone, the boat is stranded." and tab.count(css(".score .over")) == 0
+  drop_at(tab, 0, 3, :left)
+  expect tab.texts(css(".score .over dd")) == ["3"]
+  drop_at(tab, 2, 3, :left)
+  expect wait_for_ending(tab) == "Safe home! 4 twig moves. It can be done in 2."
+  expect tab.is_visible(role(:img, "1 of 3 stars"))
+  expect results(tab) == ["1 of 36 stars", "Par 1", "Par 2, best 4"]
+}
+
+test "undoing a win takes the card away, and keeps the result" {
+  tab = open_game()
+  drop_at(tab, 0, 2, :left)
+  _ = wait_for_ending(tab)
+  tab.press("z")
+  expect tab.count(css(".ending")) == 0 and moves(tab) == "0"
+  expect outlook(tab) == "Left alone, the boat meets a drain in 2 turns."
+  expect results(tab) == ["3 of 36 stars", "Par 1, best 1", "Par 2"]
+}
+
+test "once all twelve are home, the bare address opens the first, as a link in capitals does" {
+  bests = levels.all.map(level => "\"{level.name}\": 9").join(", ")
+  (address, is_refused) = each(("/", false), ("/?gutter=Shower-17", true))
+  tab = open_game(address, logbook: "\{\"fewest_moves\": \{{bests}}}")
+  expect level_name(tab) == "1. After the Storm"
+  expect tab.is_visible("There's no such gutter.") == is_refused
+  expect results(tab) == ["12 of 36 stars", "Par 1, best 9", "Par 2, best 9"]
 }
 
 test "at the bare address, play goes on from the first gutter that's unfinished" {

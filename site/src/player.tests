@@ -106,6 +106,12 @@ pub fn click_at(tab: BrowserTab, point: Point) {
   tab.pointer_up()
 }
 
+// Clicks a gap, and takes the mouse off the gutter, so that nothing is being tried.
+pub fn drop_at(tab: BrowserTab, column: Int, lane: Int, side: Side) {
+  click_at(tab, gap(column, lane, side))
+  tab.hover(css("h1"))
+}
+
 pub fn touch(tab: BrowserTab, point: Point) {
   at = pixel(tab, point)
   tab.finger_down(css("canvas"), at.x, at.y)

@@ -382,3 +382,22 @@ test "between the last dams of The Long Way Round, a figure with barely room kee
 
   expect faults(camera, gutter, mosses_of(camera, gutter), scene, gap_at(gutter, 9, 6, :left)) == []
 }
+
+test "in Breaking Point, a flow that the boat would cover is written upstream of its dam" {
+  Chart { gutter, start } = levels.all[4].chart()
+  camera = Camera(gutter, promised_screens[2])
+  var scene = start
+  for twig in [gap_at(gutter, 0, 2, :right), gap_at(gutter, 3, 1, :left)] {
+    scene = Scene { ..scene.drifted(gutter), twig }.drifted(gutter)
+  }
+
+  labels = place(camera, gutter, scene, scene.twig)
+  expect ["3 > 2", "spills 2"].all(text => labels.any(it => it.gauge.text == text))
+  expect faults(camera, gutter, mosses_of(camera, gutter), scene, scene.twig) == []
+
+  dam = gap_at(gutter, 3, 1, :right)
+  flow = labels.first_where(it => it.gauge.spots[0] == layout.along_gap(gutter, dam, 0.5))
+    else panic("the gap has no flow")
+  expect flow.gauge.text == "3"
+  expect flow.pill.at.x < camera.to_canvas(layout.along_gap(gutter, dam, 0.5)).x
+}
