@@ -381,7 +381,9 @@ dialog header button {
   }
 }
 
-/* However large the text, a tall window has the whole gutter in view. */
+/* However large the text, a tall window has the whole gutter in view. "Portrait" takes in a square
+   window too, which the camera counts as wide. They needn't agree, since this only shares out the
+   height, and has no say in which way the water runs. */
 @media (orientation: portrait) {
   .game { grid-template-rows: max-content minmax(min(12rem, 45dvh), 1fr) auto; }
   .game > header { max-height: 45dvh; overflow-y: auto; }

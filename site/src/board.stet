@@ -35,7 +35,8 @@ var is_wiped = false
 fn current_camera() -> Camera {
   box = page.rect("#board") else panic("the canvas is always there")
 
-  // CSS calls a square window "portrait", so this can't ask for the orientation.
+  // The water runs across a square window, which CSS calls "portrait". So this can't ask for the
+  // orientation, as style.css does.
   is_tall = not Window.matches_media("(min-aspect-ratio: 1/1)")
   screen = Screen { canvas: Point(box.width, box.height), is_tall }
   Camera(session.chart.gutter, screen, is_flipped: flip.is_on)

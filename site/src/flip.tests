@@ -54,8 +54,8 @@ fn boat_end(tab: BrowserTab) -> Edge? {
 // Where the child is drawn, with the yellow coat between the umbrella and the red boots.
 fn child_end(tab: BrowserTab) -> Edge? {
   camera = player.camera_of(tab)
-  at = pixel(tab, camera.child_point(player.chart_of(tab).gutter))
-  side = if camera.is_flipped and not camera.is_turned { -1.0 } else { 1.0 }
+  at = pixel(tab, camera.child_stance(player.chart_of(tab).gutter).at)
+  side = if camera.downstream == :left { -1.0 } else { 1.0 }
   [umbrella, coat, boot] = [Point(48.0, -76.0), Point(6.0, 2.0), Point(8.0, 26.0)].map(part => {
     tab.color_at(css("canvas"), at.x + side * part.x * camera.scale, at.y + part.y * camera.scale)
   }) else panic("there are three parts")

@@ -88,11 +88,13 @@ pub fn camera_of(tab: BrowserTab) -> Camera {
 // Where a point of the street is on the canvas.
 pub fn pixel(tab: BrowserTab, point: Point) -> Point { pixel_for(camera_of(tab), point) }
 
+// This is worked out apart from `Camera.to_canvas`, so that a slip there shows.
 pub fn pixel_for(camera: Camera, point: Point) -> Point {
   offset =
     Point(point.x - camera.center.x, (point.y - camera.center.y) * camera.stretch) * camera.scale
-  usual = camera.size / 2.0 + (if camera.is_turned { Point(offset.y, -offset.x) } else { offset })
-  if camera.is_flipped { camera.size - usual } else { usual }
+  is_tall = camera.downstream is :up | :down
+  usual = camera.size / 2.0 + (if is_tall { Point(offset.y, -offset.x) } else { offset })
+  if camera.downstream is :left | :down { camera.size - usual } else { usual }
 }
 
 pub fn point_at(tab: BrowserTab, point: Point) {

@@ -18,7 +18,7 @@ pub fn Brush.look_at_street(self, pixel_ratio: F64) {
   @pen.translate(-@camera.center.x, -@camera.center.y)
 }
 
-pub fn Brush.turned(self, at: Point, angle: F64, draw: fn()) {
+pub fn Brush.rotated(self, at: Point, angle: F64, draw: fn()) {
   @pen.save()
   @pen.translate(at.x, at.y)
   @pen.rotate(angle)
@@ -28,7 +28,7 @@ pub fn Brush.turned(self, at: Point, angle: F64, draw: fn()) {
 
 // Draws something that lies in the street, and isn't stretched with it.
 pub fn Brush.lying(self, at: Point, angle: F64, draw: fn()) {
-  @turned(at, 0.0, () => {
+  @rotated(at, 0.0, () => {
     @pen.scale(1, 1.0 / @camera.stretch)
     @pen.rotate(@camera.drawn_angle(angle))
     draw()

@@ -90,8 +90,8 @@ fn boat_bounds(camera: Camera, at: Point) -> Bounds {
 }
 
 fn child_bounds(camera: Camera, gutter: Gutter) -> Bounds {
-  (left, right) = if camera.is_turned { (-35.0, 60.0) } else { (-60.0, 35.0) }
-  upright_bounds(camera, camera.child_point(gutter), Point(left, -115.0), Point(right, 40.0))
+  (left, right) = if camera.downstream.is_vertical { (-35.0, 60.0) } else { (-60.0, 35.0) }
+  upright_bounds(camera, camera.child_stance(gutter).at, Point(left, -115.0), Point(right, 40.0))
 }
 
 fn Bounds.is_within(self, size: Point) -> Bool {

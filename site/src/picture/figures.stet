@@ -2,6 +2,7 @@
 import browser
 import math { pi }
 import ./brush { Brush }
+import ./camera { Stance }
 import ./point { Point }
 
 pub const origin = Point(0.0, 0.0)
@@ -65,16 +66,15 @@ pub fn draw_twig(brush: Brush, at: Point, angle: F64, size: F64 = 1.0) {
 }
 
 // The child stands in the puddle in a raincoat, and jumps for joy when the boat is home.
-pub fn draw_child(brush: Brush, at: Point, is_glad: Bool) {
-  brush.upright(at, () => {
-    // The child reaches out to the left, unless the boat comes from the right.
-    if brush.camera.is_flipped and not brush.camera.is_turned { brush.pen.scale(-1, 1) }
+pub fn draw_child(brush: Brush, stance: Stance, is_glad: Bool) {
+  brush.upright(stance.at, () => {
+    if stance.faces_right { brush.pen.scale(-1, 1) }
     brush.oval(Point(0.0, 33.0), 56.0, 14.0, "#06263c70")
     if is_glad {
       brush.pen.translate(0, -12.0 * (brush.seconds * 5.0).sin().abs())
     }
 
-    brush.turned(Point(19.0, -8.0), -0.1 + 0.04 * brush.seconds.sin(), () => draw_umbrella(brush))
+    brush.rotated(Point(19.0, -8.0), -0.1 + 0.04 * brush.seconds.sin(), () => draw_umbrella(brush))
 
     for x in [-7.0, 8.0] {
       brush.line([Point(x, 8.0), Point(x, 22.0)], 7.0, "#27364f")
@@ -98,7 +98,7 @@ pub fn draw_child(brush: Brush, at: Point, is_glad: Bool) {
     for y in [-15.0, -6.0, 3.0] { brush.disc(Point(-3.0, y), 1.6, "#9a6408") }
     brush.line([Point(9.0, -20.0), Point(16.0, -9.0)], 9.0, "#eeb01c")
     brush.disc(Point(19.0, -8.0), 4.5, "#e9b48c")
-    brush.turned(Point(-1.0, -40.0), -0.12, () => draw_head(brush, is_glad))
+    brush.rotated(Point(-1.0, -40.0), -0.12, () => draw_head(brush, is_glad))
   })
 }
 

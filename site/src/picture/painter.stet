@@ -133,7 +133,7 @@ fn draw_boat_and_child(brush: Brush, gutter: Gutter, passage: Passage) {
   figures.draw_boat(brush, boat.at, boat.angle, boat.size)
   figures.draw_child(
     brush,
-    brush.camera.child_point(gutter),
+    brush.camera.child_stance(gutter),
     passage.after.boat == layout.home(gutter),
   )
 }
