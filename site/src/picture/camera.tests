@@ -84,7 +84,7 @@ fn upright_bounds(camera: Camera, at: Point, least: Point, most: Point) -> Bound
   Bounds { least: pixel + least * camera.scale, most: pixel + most * camera.scale }
 }
 
-// These two cover what figures.stet draws, however it bobs, sways or jumps.
+// These two cover what sprites.stet draws, however it bobs, sways or jumps.
 fn boat_bounds(camera: Camera, at: Point) -> Bounds {
   upright_bounds(camera, at, Point(-33.0, -35.0), Point(33.0, 15.0))
 }

@@ -13,7 +13,7 @@ pub data Pill { at: Point, reach: F64 = 0.0, radius: F64 }
 
 pub data Label { gauge: Gauge, pill: Pill, is_clear: Bool }
 
-// Discs that cover what figures.stet draws, as each one's x, y and radius.
+// Discs that cover what sprites.stet draws, as each one's x, y and radius.
 const leaf_discs = [(-13.0, 0.0, 10.0), (-3.0, 0.0, 13.0), (11.0, 0.0, 11.0)]
 
 const twig_discs = [

@@ -46,7 +46,7 @@ fn twig_places(gutter: Gutter) -> List<GapId?> {
   places
 }
 
-// Points round the edges of what figures.stet draws.
+// Points round the edges of what sprites.stet draws.
 const leaf_edge = [
   (-20.0, 1.0), (-12.0, -8.0), (-3.0, -11.0), (9.0, -8.0), (20.0, 0.0), (9.0, 8.0), (-3.0, 11.0),
   (-12.0, 8.0),
@@ -235,7 +235,7 @@ test "in a dealt gutter, flipping leaves each figure on the same spot of the str
   }
 }
 
-// Points that are spread evenly over the blade that figures.stet draws.
+// Points that are spread evenly over the blade that sprites.stet draws.
 const leaf_blade = blade_points()
 
 fn blade_points() -> List<(F64, F64)> {
@@ -295,7 +295,7 @@ test "on a phone, five leaves can be seen in the middle of Shower 70" {
   expect clashes(labels, camera, gutter, scene, scene.twig) == []
 }
 
-// Points on the edge of the boat that figures.stet draws, which is drawn over the figures.
+// Points on the edge of the boat that sprites.stet draws, which is drawn over the figures.
 const boat_edge = [
   (0.0, -33.0), (9.0, -17.0), (33.0, -12.0), (25.0, 0.0), (18.0, 12.0), (0.0, 12.0), (-18.0, 12.0),
   (-25.0, 0.0), (-33.0, -12.0), (-9.0, -17.0), (0.0, 0.0),

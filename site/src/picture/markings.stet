@@ -3,7 +3,7 @@ import browser
 import ../rules/drift { Scene }
 import ../rules/gutter { GapId, Gutter, Kind }
 import ./brush { Brush }
-import ./figures { origin }
+import ./sprites { origin }
 import ./gauges { Tone }
 import ./labels { Label }
 import ./layout
@@ -78,7 +78,7 @@ fn draw_leaf_course(brush: Brush, gutter: Gutter, scenes: [Scene], number: Size)
 
     if leaf is :lodged(_) and leaf != scenes[0].leaves[number] {
       ghost = leaf_pose(gutter, scene, number)
-      brush.faded(0.45, () => figures.draw_leaf(brush, ghost.at, ghost.angle, number))
+      brush.faded(0.45, () => sprites.draw_leaf(brush, ghost.at, ghost.angle, number))
       break
     }
   }

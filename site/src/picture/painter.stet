@@ -5,7 +5,7 @@ import ../rules/drift { Scene }
 import ../rules/gutter { GapId, Gutter }
 import ./brush { Brush }
 import ./camera { Camera }
-import ./figures
+import ./sprites
 import ./layout
 import ./markings
 import ./passage { Passage, twig_pose }
@@ -111,7 +111,7 @@ fn draw_leaves(brush: Brush, gutter: Gutter, passage: Passage) {
   for number in 0..passage.after.leaves.size {
     leaf = passage.leaf(gutter, number)
     sway = 0.1 * (brush.seconds * 1.5 + F64(number)).sin()
-    brush.faded(leaf.size, () => figures.draw_leaf(brush, leaf.at, leaf.angle + sway, number))
+    brush.faded(leaf.size, () => sprites.draw_leaf(brush, leaf.at, leaf.angle + sway, number))
   }
 }
 
@@ -120,18 +120,18 @@ fn draw_twig(brush: Brush, gutter: Gutter, frame: Frame) {
   twig = frame.passage.twig(gutter)
   is_lifted = frame.scene().twig != frame.passage.after.twig
   opacity = if is_lifted { 0.25 } else { 1.0 }
-  brush.faded(opacity, () => figures.draw_twig(brush, twig.at, twig.angle, size: twig.size))
+  brush.faded(opacity, () => sprites.draw_twig(brush, twig.at, twig.angle, size: twig.size))
   if is_lifted {
     held = twig_pose(gutter, frame.aim)
     brush.glow(held.at, 58.0, "255 244 214", 0.55)
-    figures.draw_twig(brush, held.at, held.angle + 0.07 * (brush.seconds * 4.0).sin(), size: 1.12)
+    sprites.draw_twig(brush, held.at, held.angle + 0.07 * (brush.seconds * 4.0).sin(), size: 1.12)
   }
 }
 
 fn draw_boat_and_child(brush: Brush, gutter: Gutter, passage: Passage) {
   boat = passage.boat(gutter)
-  figures.draw_boat(brush, boat.at, boat.angle, boat.size)
-  figures.draw_child(
+  sprites.draw_boat(brush, boat.at, boat.angle, boat.size)
+  sprites.draw_child(
     brush,
     brush.camera.child_stance(gutter),
     passage.after.boat == layout.home(gutter),
