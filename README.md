@@ -271,7 +271,7 @@ keep it true.
 site/src/rules/ has the rules and the levels, with no vars or views. Start at fork.stet, then
 flow.stet and drift.stet. search_proof.stet has the lemmas for the hints' search. deal.stet
 deals a gutter, and scripts/find_seeds.sh picked its seed, by the standards in seed_finder.tests.
-site/src/picture/ draws the canvas, from painter.stet, and labels.stet places its figures. The files
+site/src/picture/ draws the canvas, from painter.stet, and placement.stet places its figures. The files
 beside them have the state (session.stet), the address (link.stet), which way round the view is
 (flip.stet) and the views (app.stet).
 

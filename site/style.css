@@ -220,8 +220,8 @@ dialog header button {
   white-space: nowrap;
 }
 
-/* These match the gauges that picture/markings.stet draws. */
-.gauge {
+/* These match the figures that picture/markings.stet draws. */
+.figure {
   display: inline-block;
   margin-inline: 0.1rem;
   padding: 0.1rem 0.55rem;

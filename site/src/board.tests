@@ -71,7 +71,7 @@ test "the picture keeps still for someone who asks for less motion" {
   expect (course_colors(tab, from, to) == before) == is_calm
 }
 
-fn has_white_gauge(tab: BrowserTab, middle: Point) -> Bool {
+fn has_white_figure(tab: BrowserTab, middle: Point) -> Bool {
   player.color_at(tab, middle + Point(-7.5, 0.0)).r > 200
 }
 
@@ -79,16 +79,16 @@ fn has_gold_dashes(tab: BrowserTab, from: Point, to: Point) -> Bool {
   course_colors(tab, from, to).any(player.is_gold)
 }
 
-test "the gauges and the boat's course follow the gap that's being tried" {
+test "the figures and the boat's course follow the gap that's being tried" {
   tab = open_game()
   (left, right) = (gap(1, 1, :left), gap(1, 1, :right))
   wait(1s)
-  expect has_white_gauge(tab, left) and not has_white_gauge(tab, right)
+  expect has_white_figure(tab, left) and not has_white_figure(tab, right)
   expect not has_gold_dashes(tab, right, layout.corner(2, 2))
 
   player.point_at(tab, left)
   wait(1s)
-  expect has_white_gauge(tab, right) and has_gold_dashes(tab, right, layout.corner(2, 2))
+  expect has_white_figure(tab, right) and has_gold_dashes(tab, right, layout.corner(2, 2))
 }
 
 // Makes the canvas as tall as it's wide, to within a pixel, and then `extra` pixels taller.
@@ -104,7 +104,7 @@ test "on a square canvas, the twig goes where the pointer is" {
   player.point_at(tab, gap(1, 1, :left))
   wait(1s)
   expect outlook(tab) == "With the twig here, the boat is home in 4 turns."
-  expect player.shows_boat(tab, 0, 2) and has_white_gauge(tab, gap(1, 1, :right))
+  expect player.shows_boat(tab, 0, 2) and has_white_figure(tab, gap(1, 1, :right))
 }
 
 test "the pointer, the arrows and the picture agree, whatever the canvas's shape" {
@@ -310,7 +310,7 @@ test "on a phone, moss shows beside just the narrow gaps, and a tap aims at the 
   }
 }
 
-// picture/labels.tests places the figures on canvases of these sizes.
+// picture/placement.tests places the figures on canvases of these sizes.
 test "a phone and a laptop leave the gutter the room that its figures were tested in" {
   set_time_limit(120s)
   (width, height, has_touch, room) = each(

@@ -21,21 +21,21 @@ pub view Help(on.close) {
       "Everything afloat then travels on by one gap. Drift does that too, and is free."
     </p>
     <dl class="legend">
-      <dt><span class="gauge strongest">"5"</span><span class="gauge weaker">"3"</span></dt>
+      <dt><span class="figure strongest">"5"</span><span class="figure weaker">"3"</span></dt>
       <dd>
         "These are units of water. Floating things take the most, which is marked in white. "
         "On a tie they keep to their own left, toward the curb."
       </dd>
-      <dt><span class="gauge spilling">"spills 2"</span></dt>
+      <dt><span class="figure spilling">"spills 2"</span></dt>
       <dd>
         "Water divides evenly, and an odd unit goes left. A wide gap holds {Width.wide.room}, "
         "and a narrow, mossy one holds {Width.narrow.room}. What won't fit takes the other gap, or spills over the curb."
       </dd>
-      <dt><span class="gauge holding">"2 ≤ 2"</span></dt>
+      <dt><span class="figure holding">"2 ≤ 2"</span></dt>
       <dd>
         "Leaves lodge in a narrow gap, and dam it. Here a flow of 2 presses on 2 leaves, and they hold."
       </dd>
-      <dt><span class="gauge bursting">"3 > 2"</span></dt>
+      <dt><span class="figure bursting">"3 > 2"</span></dt>
       <dd>
         "With more flow than leaves, the dam bursts on the next turn, and its leaves float on. "
         "A dam that holds turns water onto the dam beside it, just as the twig does, "

@@ -139,7 +139,7 @@ pub fn shows_boat(tab: BrowserTab, column: Int, lane: Int) -> Bool {
   sail.r > 230 and sail.g > 230 and sail.b > 230
 }
 
-// Looks at the gap that leaves a junction, to one side of its gauge and any route.
+// Looks at the gap that leaves a junction, to one side of its figure and any route.
 pub fn shows_water(tab: BrowserTab, column: Int, lane: Int, side: Side) -> Bool {
   downstream = (gap(column, lane, side) - layout.corner(column, lane)).unit()
   color = color_at(tab, gap(column, lane, side) + downstream * 16.0 - downstream.across() * 5.0)

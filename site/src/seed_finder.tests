@@ -1,5 +1,5 @@
 // Picks the seeds that make good gutters. scripts/find_seeds.sh runs it, and the page never does.
-import ./picture/labels { always_keeps_clear, every_position }
+import ./picture/placement { always_keeps_clear, every_position }
 import ./picture/layout { arrows_reach_every_gap }
 import ./rules/chart { Chart }
 import ./rules/deal { Weather }

@@ -4,13 +4,13 @@ import ../rules/drift { Scene }
 import ../rules/gutter { GapId, Gutter, Kind }
 import ./brush { Brush }
 import ./sprites { origin }
-import ./gauges { Tone }
-import ./labels { Label }
+import ./figures { Tone }
+import ./placement { Placement }
 import ./layout
 import ./passage { leaf_pose }
 import ./point { Point }
 
-// A gauge's background and its ink.
+// A figure's background and its ink.
 table colors(tone: Tone) -> (Str, Str) {
   :strongest => ("#e6f8ff", "#0b3650")
   :weaker    => ("#0e3f5c", "#bfe3f5")
@@ -25,8 +25,8 @@ table route_color(end: Kind) -> Str {
   :home  => "#ffd84a"
 }
 
-pub fn draw_gauges(brush: Brush, gutter: Gutter, scene: Scene, laid: GapId?) {
-  for label in labels.place(brush.camera, gutter, scene, laid) { draw_label(brush, label) }
+pub fn draw_figures(brush: Brush, gutter: Gutter, scene: Scene, laid: GapId?) {
+  for placed in placement.place(brush.camera, gutter, scene, laid) { draw_figure(brush, placed) }
 }
 
 pub fn draw_hint(brush: Brush, at: Point) {
@@ -37,9 +37,9 @@ pub fn draw_hint(brush: Brush, at: Point) {
   })
 }
 
-fn draw_label(brush: Brush, label: Label) {
-  (gauge, pill) = (label.gauge, label.pill)
-  (background, ink) = colors(gauge.tone)
+fn draw_figure(brush: Brush, placed: Placement) {
+  (figure, pill) = (placed.figure, placed.pill)
+  (background, ink) = colors(figure.tone)
   brush.upright(brush.camera.to_street(pill.at), () => {
     // It's drawn with a radius of 11, and scaled to fit its pill.
     size = pill.radius / 11.0
@@ -49,7 +49,7 @@ fn draw_label(brush: Brush, label: Label) {
     brush.pen.font = "700 16px system-ui, sans-serif"
     brush.pen.text_align = :center
     brush.pen.fill_style = ink
-    brush.pen.fill_text(gauge.text, 0, 5.5, 2.0 * reach + 12.0)
+    brush.pen.fill_text(figure.text, 0, 5.5, 2.0 * reach + 12.0)
   })
 }
 

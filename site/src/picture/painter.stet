@@ -89,7 +89,7 @@ pub fn Painter.paint(edit self, frame: Frame, elapsed: F64) {
   draw_leaves(@brush, gutter, frame.passage)
   draw_twig(@brush, gutter, frame)
   if not scene.is_over(gutter) {
-    markings.draw_gauges(@brush, gutter, scene, frame.passage.after.twig)
+    markings.draw_figures(@brush, gutter, scene, frame.passage.after.twig)
   }
 
   weather.draw_splashes(@brush, gutter, splits, frame.passage)

@@ -1,8 +1,8 @@
-// Finds each gauge a place on the canvas where it hides nothing that the player has to see.
+// Finds each figure a place on the canvas where it hides nothing that the player has to see.
 import ../rules/drift { Scene }
 import ../rules/gutter { GapId, Gutter }
 import ./camera { Camera, legible_scale }
-import ./gauges { Gauge }
+import ./figures { Figure }
 import ./layout
 import ./passage { Pose, leaf_pose, twig_pose }
 import ./point { Point }
@@ -11,7 +11,7 @@ import ./point { Point }
 // are in the canvas's pixels.
 pub data Pill { at: Point, reach: F64 = 0.0, radius: F64 }
 
-pub data Label { gauge: Gauge, pill: Pill, is_clear: Bool }
+pub data Placement { figure: Figure, pill: Pill, is_clear: Bool }
 
 // Discs that cover what sprites.stet draws, as each one's x, y and radius.
 const leaf_discs = [(-13.0, 0.0, 10.0), (-3.0, 0.0, 13.0), (11.0, 0.0, 11.0)]
@@ -32,19 +32,19 @@ const disc_margin = 2.0
 data Crowd { lying: List<Pill>, afloat: List<Pill>, written: List<Pill> = [] }
 
 // `laid` is where the twig lies, which isn't the scene's twig while the player tries another gap.
-pub fn place(camera: Camera, gutter: Gutter, scene: Scene, laid: GapId?) -> List<Label> {
+pub fn place(camera: Camera, gutter: Gutter, scene: Scene, laid: GapId?) -> List<Placement> {
   crowd = crowd_of(camera, gutter, scene, laid)
 
-  // The gauges with the least choice go first.
-  var order = gauges.read_all(gutter, scene).sorted_by(it => it.spots.size)
-  labels = place_in_order(camera, gutter, scene, order, crowd)
+  // The figures with the least choice go first.
+  var order = figures.read_all(gutter, scene).sorted_by(it => it.spots.size)
+  placed = place_in_order(camera, gutter, scene, order, crowd)
 
-  // One that finds no clear spot may have lost it to a gauge that could have gone elsewhere.
-  crowded = labels.find_where(label => not label.is_clear) else return labels
+  // One that finds no clear spot may have lost it to a figure that could have gone elsewhere.
+  crowded = placed.find_where(placement => not placement.is_clear) else return placed
   first = order.remove(crowded)
   order.insert(0, first)
   retried = place_in_order(camera, gutter, scene, order, crowd)
-  if retried.all(label => label.is_clear) { retried } else { labels }
+  if retried.all(placement => placement.is_clear) { retried } else { placed }
 }
 
 fn crowd_of(camera: Camera, gutter: Gutter, scene: Scene, laid: GapId?) -> Crowd {
@@ -71,30 +71,36 @@ fn place_in_order(
   camera: Camera,
   gutter: Gutter,
   scene: Scene,
-  order: [Gauge],
+  order: [Figure],
   take crowd: Crowd,
-) -> List<Label> {
-  var labels = List<Label>()
-  for gauge in order {
-    label = best_label(camera, gutter, scene, gauge, crowd)
-    crowd.written.push(label.pill)
-    labels.push(label)
+) -> List<Placement> {
+  var placed = List<Placement>()
+  for figure in order {
+    placement = best_placement(camera, gutter, scene, figure, crowd)
+    crowd.written.push(placement.pill)
+    placed.push(placement)
   }
 
-  labels
+  placed
 }
 
-fn best_label(camera: Camera, gutter: Gutter, scene: Scene, gauge: Gauge, crowd: Crowd) -> Label {
+fn best_placement(
+  camera: Camera,
+  gutter: Gutter,
+  scene: Scene,
+  figure: Figure,
+  crowd: Crowd,
+) -> Placement {
   var tried = List<Pill>()
-  for spots in [gauge.spots[..], gauge.spares[..]] {
-    var pills = spots.map(spot => pill_at(camera, gauge, spot))
-    if gauge.dam is some(id) { sort_for_dam(edit pills, camera, gutter, scene, id) }
+  for spots in [figure.spots[..], figure.spares[..]] {
+    var pills = spots.map(spot => pill_at(camera, figure, spot))
+    if figure.dam is some(id) { sort_for_dam(edit pills, camera, gutter, scene, id) }
 
     // A usual spot that only cuts into the discs' margin is better than a spare.
     for leeway in [0.0, disc_margin * camera.scale] {
       for pill in pills {
-        if crowd.has_room(pill, leeway) and not is_astray(camera, gutter, scene, gauge, pill) {
-          return Label { gauge, pill, is_clear: true }
+        if crowd.has_room(pill, leeway) and not is_astray(camera, gutter, scene, figure, pill) {
+          return Placement { figure, pill, is_clear: true }
         }
       }
     }
@@ -105,26 +111,30 @@ fn best_label(camera: Camera, gutter: Gutter, scene: Scene, gauge: Gauge, crowd:
   // A small screen may have no spot that's clear.
   pill = tried.min_by(it => {
     overlap = it.overlap(crowd.lying) + it.overlap(crowd.written)
-    (overlap > 0.0, is_astray(camera, gutter, scene, gauge, it), overlap + it.overlap(crowd.afloat))
-  }) else panic("every gauge has a spot")
+    (
+      overlap > 0.0,
+      is_astray(camera, gutter, scene, figure, it),
+      overlap + it.overlap(crowd.afloat),
+    )
+  }) else panic("every figure has a spot")
 
-  Label { gauge, pill, is_clear: false }
+  Placement { figure, pill, is_clear: false }
 }
 
 fn Crowd.has_room(self, pill: Pill, leeway: F64) -> Bool {
   pill.overlap(@lying) <= leeway and pill.overlap(@written) == 0.0 and pill.overlap(@afloat) == 0.0
 }
 
-// Whether a dam's gauge would be nearer to another dam than to its own.
-fn is_astray(camera: Camera, gutter: Gutter, scene: Scene, gauge: Gauge, pill: Pill) -> Bool {
-  own = gauge.dam else return false
+// Whether a dam's figure would be nearer to another dam than to its own.
+fn is_astray(camera: Camera, gutter: Gutter, scene: Scene, figure: Figure, pill: Pill) -> Bool {
+  own = figure.dam else return false
   dams = scene.leaves.filter_map(leaf => if leaf is :lodged(id) { some(id) } else { none })
   dams.min_by(id => (camera.to_canvas(layout.along_gap(gutter, id, 0.5)) - pill.at).length()) != own
 }
 
-fn pill_at(camera: Camera, gauge: Gauge, spot: Point) -> Pill {
+fn pill_at(camera: Camera, figure: Figure, spot: Point) -> Pill {
   size = 0.9 * max(camera.scale, legible_scale)
-  (reach, radius) = ((3.9 * F64(gauge.text.char_count() - 1) + 0.1) * size, 11.0 * size)
+  (reach, radius) = ((3.9 * F64(figure.text.char_count() - 1) + 0.1) * size, 11.0 * size)
 
   // One that would run off the canvas is nudged back on.
   at = camera.to_canvas(spot)

@@ -14,7 +14,7 @@ const picture = `
 
 fn readings(rain: Size, twig: GapId?) -> List<Text> {
   Chart { gutter, start } = chart.parse(picture, [rain])
-  read_all(gutter, Scene { ..start, twig }).map(gauge => "{gauge.text} {gauge.tone.name}")
+  read_all(gutter, Scene { ..start, twig }).map(figure => "{figure.text} {figure.tone.name}")
 }
 
 expect readings(2, none) == ["1 ≤ 2 holding", "2 strongest"]
@@ -25,16 +25,16 @@ expect readings(7, GapId { from: 0, side: :right })
 
 test "a flow is written in its own gap, and a column's spills are added up" {
   Chart { gutter, start } = chart.parse("B\n :\n  H\n /\no", [5, 9])
-  gauges = read_all(gutter, start)
-  expect gauges.map(gauge => gauge.text) == ["3", "8", "spills 3"]
-  expect layout.gap_near(gutter, gauges[0].spots[0]) == GapId { from: 0, side: :right }
-  expect layout.gap_near(gutter, gauges[1].spots[0]) == GapId { from: 1, side: :left }
+  figures = read_all(gutter, start)
+  expect figures.map(figure => figure.text) == ["3", "8", "spills 3"]
+  expect layout.gap_near(gutter, figures[0].spots[0]) == GapId { from: 0, side: :right }
+  expect layout.gap_near(gutter, figures[1].spots[0]) == GapId { from: 1, side: :left }
 }
 
 // A fork's figures, with a dam of so many leaves in each gap.
 fn between_dams(left: Int, right: Int, rain: Size) -> List<Text> {
   Chart { gutter, start } = chart.parse("  #\n {left}\nB\n {right}\n  H", [rain])
-  read_all(gutter, start).map(gauge => gauge.text)
+  read_all(gutter, start).map(figure => figure.text)
 }
 
 test "of two equal dams the left bursts first, and both do in a flood" {
@@ -50,8 +50,8 @@ test "the dam with fewer leaves bursts, under the water that the other turns asi
 }
 
 fn last_two_dams(gutter: Gutter, scene: Scene) -> List<Text> {
-  dams = read_all(gutter, scene).filter(gauge => gauge.tone is :holding | :bursting)
-  dams[dams.size - 2..].map(gauge => gauge.text)
+  dams = read_all(gutter, scene).filter(figure => figure.tone is :holding | :bursting)
+  dams[dams.size - 2..].map(figure => figure.text)
 }
 
 test "in The Long Way Round, 3 units burst the dam of 2 that stands beside a dam of 3" {
@@ -100,31 +100,31 @@ fn flow_if_gone(gutter: Gutter, scene: Scene, side: Side) -> Size {
 
 test "a dam's figure, drawn or in words, is what its gap would carry if it alone were gone" {
   for Chart { gutter, start } in every_fork() {
-    var figures = List<Text>(), warnings = List<Text>()
+    var wanted = List<Text>(), warnings = List<Text>()
     for side in Side.all {
       (flow, leaves) = (flow_if_gone(gutter, start, side), start.dam_size(GapId { from: 0, side }))
       if leaves == 0 { continue }
-      figures.push(
+      wanted.push(
         if flow > leaves { "{flow} > {leaves} bursting" } else { "{flow} ≤ {leaves} holding" }
       )
       if flow > leaves { warnings.push("A flow of {flow} bursts a dam of {leaves}.") }
     }
 
-    dams = read_all(gutter, start).filter(gauge => gauge.tone is :holding | :bursting)
-    expect dams.map(gauge => "{gauge.text} {gauge.tone.name}") == figures
+    dams = read_all(gutter, start).filter(figure => figure.tone is :holding | :bursting)
+    expect dams.map(figure => "{figure.text} {figure.tone.name}") == wanted
     if warnings is [warning] { expect narration.outlook(gutter, start).contains(warning) }
   }
 }
 
 test "a fork's figures add up to its water, and the white one is in the gap that the boat takes" {
   for Chart { gutter, start } in every_fork() {
-    gauges = read_all(gutter, start).filter(gauge => gauge.tone is not :holding | :bursting)
-    units = gauges.filter_map(gauge => gauge.text.replace("spills ", "").to_int())
+    figures = read_all(gutter, start).filter(figure => figure.tone is not :holding | :bursting)
+    units = figures.filter_map(figure => figure.text.replace("spills ", "").to_int())
     expect units.sum() == gutter.total_rain
 
     taken = gutter.gap_ids().filter(id => gutter.gap(id).to == start.drifted(gutter).boat)
-    white = gauges.filter(gauge => gauge.tone == :strongest)
-    expect white.filter_map(gauge => layout.gap_near(gutter, gauge.spots[0])) == taken
+    white = figures.filter(figure => figure.tone == :strongest)
+    expect white.filter_map(figure => layout.gap_near(gutter, figure.spots[0])) == taken
   }
 }
 

@@ -9,9 +9,9 @@ import ./point { Point }
 pub type Tone = strongest | weaker | holding | bursting | spilling
 
 // `spots` are the points of the street where it may be written. The best comes first, except
-// for a dam's gauge, whose best spot depends on the canvas. Its `spares` are harder to tell from
+// for a dam's figure, whose best spot depends on the canvas. Its `spares` are harder to tell from
 // a neighbor's, so they're for when none of those is clear.
-pub data Gauge {
+pub data Figure {
   spots: List<Point>,
   spares: List<Point> = [],
   text: Text,
@@ -30,17 +30,17 @@ const spare_flow_spots = [
   (0.69, -35.0), (0.31, 35.0), (0.62, -46.0), (0.38, 46.0),
 ]
 
-pub fn read_all(gutter: Gutter, scene: Scene) -> List<Gauge> {
+pub fn read_all(gutter: Gutter, scene: Scene) -> List<Figure> {
   water = scene.water(gutter)
-  var gauges = List<Gauge>()
+  var figures = List<Figure>()
   for id in gutter.gap_ids() {
     current = water[id.from].current(id.side)
     leaves = scene.dam_size(id)
-    if leaves > 0 { gauges.push(dam_gauge(gutter, id, current, leaves)) }
+    if leaves > 0 { figures.push(dam_figure(gutter, id, current, leaves)) }
     if current.flow > 0 {
       spots = flow_spots.map(fraction => layout.along_gap(gutter, id, fraction))
       tone: Tone = if water[id.from].strongest() == id.side { :strongest } else { :weaker }
-      gauges.push(Gauge { spots, spares: flow_spares(gutter, id), text: "{current.flow}", tone })
+      figures.push(Figure { spots, spares: flow_spares(gutter, id), text: "{current.flow}", tone })
     }
   }
 
@@ -54,7 +54,7 @@ pub fn read_all(gutter: Gutter, scene: Scene) -> List<Gauge> {
 
   for column, units in spills {
     spot = layout.spill_point(column)
-    gauges.push(Gauge {
+    figures.push(Figure {
       spots: [spot],
       spares: [Point(0.0, -20.0), Point(-36.0, 0.0), Point(36.0, 0.0)].map(step => spot + step),
       text: "spills {units}",
@@ -62,7 +62,7 @@ pub fn read_all(gutter: Gutter, scene: Scene) -> List<Gauge> {
     })
   }
 
-  gauges
+  figures
 }
 
 fn flow_spares(gutter: Gutter, id: GapId) -> List<Point> {
@@ -72,14 +72,14 @@ fn flow_spares(gutter: Gutter, id: GapId) -> List<Point> {
 }
 
 // It compares the water with the leaves.
-fn dam_gauge(gutter: Gutter, id: GapId, current: Current, leaves: Size) -> Gauge {
+fn dam_figure(gutter: Gutter, id: GapId, current: Current, leaves: Size) -> Figure {
   spots = beside_dam(gutter, id, [0.34, 0.42, 0.5, 0.58, 0.66], [44.0, 54.0, 64.0])
   spares = beside_dam(gutter, id, [0.18, 0.26, 0.74, 0.82], [44.0, 54.0, 64.0])
     + beside_dam(gutter, id, [0.34, 0.42, 0.5, 0.58, 0.66], [36.0, 74.0])
   if current.bursts {
-    Gauge { spots, spares, text: "{current.pressure} > {leaves}", tone: :bursting, dam: id }
+    Figure { spots, spares, text: "{current.pressure} > {leaves}", tone: :bursting, dam: id }
   } else {
-    Gauge { spots, spares, text: "{current.pressure} ≤ {leaves}", tone: :holding, dam: id }
+    Figure { spots, spares, text: "{current.pressure} ≤ {leaves}", tone: :holding, dam: id }
   }
 }
 

@@ -75,7 +75,7 @@ fn touch(one: Pill, other: Pill) -> Bool {
 
 // Says what's wrong with each figure's place.
 fn clashes(
-  labels: [Label],
+  placed: [Placement],
   camera: Camera,
   gutter: Gutter,
   scene: Scene,
@@ -92,16 +92,16 @@ fn clashes(
     }
   }
 
-  dams = labels.filter_map(label => label.gauge.dam)
-  for i, label in labels {
-    (text, pill) = (label.gauge.text, label.pill)
+  dams = placed.filter_map(placement => placement.figure.dam)
+  for i, placement in placed {
+    (text, pill) = (placement.figure.text, placement.pill)
     if twigs.any(point => covers(pill, point)) { found.push("{text} covers the twig") }
     if leaves.any(point => covers(pill, point)) { found.push("{text} covers a dam") }
-    for other in labels[..i] {
-      if touch(pill, other.pill) { found.push("{text} covers {other.gauge.text}") }
+    for other in placed[..i] {
+      if touch(pill, other.pill) { found.push("{text} covers {other.figure.text}") }
     }
 
-    if label.gauge.dam is some(own) {
+    if placement.figure.dam is some(own) {
       nearest =
         dams.min_by(id => (camera.to_canvas(layout.along_gap(gutter, id, 0.5)) - pill.at).length())
       if nearest != own { found.push("{text} is nearer another dam") }
@@ -133,8 +133,8 @@ fn previews(chart: Chart, stride: Int) -> List<(Scene, GapId?)> {
 fn first_clash(chart: Chart, screen: Screen, stride: Int, is_flipped: Bool = false) -> Text? {
   camera = Camera(chart.gutter, screen, is_flipped: is_flipped)
   for (scene, laid) in previews(chart, stride) {
-    labels = place(camera, chart.gutter, scene, laid)
-    if clashes(labels, camera, chart.gutter, scene, laid) is [clash, ..] { return clash }
+    placed = place(camera, chart.gutter, scene, laid)
+    if clashes(placed, camera, chart.gutter, scene, laid) is [clash, ..] { return clash }
   }
 
   none
@@ -151,9 +151,9 @@ fn mosses_of(camera: Camera, gutter: Gutter) -> List<Moss> {
 }
 
 // Whether less than two thirds of it shows.
-fn Moss.is_hidden(self, labels: [Label]) -> Bool {
-  near = labels.filter(it => distance(it.pill, @tufts[0]) < @span + it.pill.radius)
-  3 * @tufts.count(tuft => near.any(label => covers(label.pill, tuft))) > @tufts.size
+fn Moss.is_hidden(self, placed: [Placement]) -> Bool {
+  near = placed.filter(it => distance(it.pill, @tufts[0]) < @span + it.pill.radius)
+  3 * @tufts.count(tuft => near.any(placement => covers(placement.pill, tuft))) > @tufts.size
 }
 
 fn shows_moss(chart: Chart, screen: Screen, is_flipped: Bool = false) -> Bool {
@@ -161,8 +161,8 @@ fn shows_moss(chart: Chart, screen: Screen, is_flipped: Bool = false) -> Bool {
   mosses = mosses_of(camera, gutter)
   for scene in every_set_of_dams(gutter, chart.start) {
     for twig in twig_places(gutter) {
-      labels = place(camera, gutter, Scene { ..scene, twig }, twig)
-      if mosses.any(moss => moss.is_hidden(labels)) { return false }
+      placed = place(camera, gutter, Scene { ..scene, twig }, twig)
+      if mosses.any(moss => moss.is_hidden(placed)) { return false }
     }
   }
 
@@ -199,8 +199,8 @@ test "on any screen, every figure is in view and 15 pixels tall" {
   for screen in promised_screens[..] + small_screens {
     (camera, size) = (Camera(gutter, screen, is_flipped: is_flipped), screen.canvas)
     for twig in twig_places(gutter) {
-      for label in place(camera, gutter, Scene { ..start, twig }, none) {
-        Pill { at, reach, radius } = label.pill
+      for placement in place(camera, gutter, Scene { ..start, twig }, none) {
+        Pill { at, reach, radius } = placement.pill
         expect radius > 7.47
         expect reach + radius <= at.x <= size.x - reach - radius
         expect radius <= at.y <= size.y - radius
@@ -227,9 +227,9 @@ test "in a dealt gutter, flipping leaves each figure on the same spot of the str
     for screen in promised_screens {
       usual = place(Camera(chart.gutter, screen), chart.gutter, scene, laid)
       flipped = place(Camera(chart.gutter, screen, is_flipped: true), chart.gutter, scene, laid)
-      expect flipped.map(label => label.gauge) == usual.map(label => label.gauge)
-      for i, label in flipped {
-        expect (screen.canvas - label.pill.at - usual[i].pill.at).length() < 0.001
+      expect flipped.map(placement => placement.figure) == usual.map(placement => placement.figure)
+      for i, placement in flipped {
+        expect (screen.canvas - placement.pill.at - usual[i].pill.at).length() < 0.001
       }
     }
   }
@@ -254,17 +254,17 @@ fn blade_points() -> List<(F64, F64)> {
 }
 
 // The largest share of any floating leaf that the figures hide between them, however it sways.
-fn most_hidden(camera: Camera, gutter: Gutter, scene: Scene, labels: [Label]) -> F64 {
+fn most_hidden(camera: Camera, gutter: Gutter, scene: Scene, placed: [Placement]) -> F64 {
   var most = 0.0
   for number, leaf in scene.leaves {
     pose = passage.leaf_pose(gutter, scene, number)
     if leaf is :lodged(_) or pose.size == 0.0 { continue }
     middle = camera.to_canvas(pose.at)
-    near = labels.filter(it => distance(it.pill, middle) < it.pill.radius + 20.0 * camera.scale)
+    near = placed.filter(it => distance(it.pill, middle) < it.pill.radius + 20.0 * camera.scale)
     if near.is_empty() { continue }
     for sway in [-0.1, 0.1] {
       blade = on_canvas(camera, Pose { ..pose, angle: pose.angle + sway }, leaf_blade)
-      hidden = blade.count(point => near.any(label => covers(label.pill, point)))
+      hidden = blade.count(point => near.any(placement => covers(placement.pill, point)))
       most = max(most, F64(hidden) / F64(blade.size))
     }
   }
@@ -279,10 +279,10 @@ fn afloat_at(gutter: Gutter, scene: Scene, column: Int, lane: Int) -> Int {
 test "on a phone, Downpour 14 opens with three leaves to be seen past its dam" {
   Chart { gutter, start } = deal.level(:downpour, 14).chart()
   camera = Camera(gutter, touch_screens[0], is_flipped: each(false, true))
-  labels = place(camera, gutter, start, none)
-  expect afloat_at(gutter, start, 3, 3) == 3 and labels.any(it => it.gauge.text == "3 > 2")
-  expect most_hidden(camera, gutter, start, labels) <= 0.5
-  expect clashes(labels, camera, gutter, start, none) == []
+  placed = place(camera, gutter, start, none)
+  expect afloat_at(gutter, start, 3, 3) == 3 and placed.any(it => it.figure.text == "3 > 2")
+  expect most_hidden(camera, gutter, start, placed) <= 0.5
+  expect clashes(placed, camera, gutter, start, none) == []
 }
 
 test "on a phone, five leaves can be seen in the middle of Shower 70" {
@@ -290,9 +290,9 @@ test "on a phone, five leaves can be seen in the middle of Shower 70" {
   camera = Camera(gutter, touch_screens[0], is_flipped: each(false, true))
   scene = Scene { ..start, twig: gap_at(gutter, 4, 1, :left) }.drifted(gutter).drifted(gutter)
   expect afloat_at(gutter, scene, 4, 1) == 3 and afloat_at(gutter, scene, 3, 2) == 2
-  labels = place(camera, gutter, scene, scene.twig)
-  expect most_hidden(camera, gutter, scene, labels) <= 0.5
-  expect clashes(labels, camera, gutter, scene, scene.twig) == []
+  placed = place(camera, gutter, scene, scene.twig)
+  expect most_hidden(camera, gutter, scene, placed) <= 0.5
+  expect clashes(placed, camera, gutter, scene, scene.twig) == []
 }
 
 // Points on the edge of the boat that sprites.stet draws, which is drawn over the figures.
@@ -309,24 +309,24 @@ fn faults(
   scene: Scene,
   laid: GapId?,
 ) -> List<Text> {
-  labels = place(camera, gutter, scene, laid)
-  var found = clashes(labels, camera, gutter, scene, laid)
-  if most_hidden(camera, gutter, scene, labels) > 0.5 { found.push("a leaf is hidden") }
-  if mosses.any(moss => moss.is_hidden(labels)) { found.push("moss is hidden") }
+  placed = place(camera, gutter, scene, laid)
+  var found = clashes(placed, camera, gutter, scene, laid)
+  if most_hidden(camera, gutter, scene, placed) > 0.5 { found.push("a leaf is hidden") }
+  if mosses.any(moss => moss.is_hidden(placed)) { found.push("moss is hidden") }
 
   boat = camera.to_canvas(layout.junction_point(gutter, scene.boat))
-  for label in labels {
-    (gauge, pill) = (label.gauge, label.pill)
+  for placement in placed {
+    (figure, pill) = (placement.figure, placement.pill)
     writing = Pill { ..pill, radius: 0.6 * pill.radius }
     if boat_edge.any(((x, y)) => covers(writing, boat + Point(x, y) * camera.scale)) {
-      found.push("the boat covers {gauge.text}")
+      found.push("the boat covers {figure.text}")
     }
 
-    if gauge.tone is :strongest | :weaker and pill.at != camera.to_canvas(gauge.spots[0]) {
-      own = layout.gap_near(gutter, gauge.spots[0])
+    if figure.tone is :strongest | :weaker and pill.at != camera.to_canvas(figure.spots[0]) {
+      own = layout.gap_near(gutter, figure.spots[0])
       nearest = gutter.gap_ids()
         .min_by(id => (camera.to_canvas(layout.along_gap(gutter, id, 0.5)) - pill.at).length())
-      if nearest != own { found.push("{gauge.text} is nearer another gap") }
+      if nearest != own { found.push("{figure.text} is nearer another gap") }
     }
   }
 
@@ -391,13 +391,13 @@ test "in Breaking Point, a flow that the boat would cover is written upstream of
     scene = Scene { ..scene.drifted(gutter), twig }.drifted(gutter)
   }
 
-  labels = place(camera, gutter, scene, scene.twig)
-  expect ["3 > 2", "spills 2"].all(text => labels.any(it => it.gauge.text == text))
+  placed = place(camera, gutter, scene, scene.twig)
+  expect ["3 > 2", "spills 2"].all(text => placed.any(it => it.figure.text == text))
   expect faults(camera, gutter, mosses_of(camera, gutter), scene, scene.twig) == []
 
   dam = gap_at(gutter, 3, 1, :right)
-  flow = labels.first_where(it => it.gauge.spots[0] == layout.along_gap(gutter, dam, 0.5))
+  flow = placed.first_where(it => it.figure.spots[0] == layout.along_gap(gutter, dam, 0.5))
     else panic("the gap has no flow")
-  expect flow.gauge.text == "3"
+  expect flow.figure.text == "3"
   expect flow.pill.at.x < camera.to_canvas(layout.along_gap(gutter, dam, 0.5)).x
 }
