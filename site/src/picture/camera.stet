@@ -1,12 +1,10 @@
 // Fits the street to the canvas.
 import ../rules/gutter { Gutter }
 import ./layout
+import ./pill { legible_scale }
 import ./point { Point }
 
 const greatest_scale = 1.6
-
-// Figures shrink with the street only down to this scale, so that they can still be read.
-pub const legible_scale = 0.68 / 0.9
 
 // How far the child's umbrella reaches up the canvas, at the top of a jump.
 const child_reach = 116.0

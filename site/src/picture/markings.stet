@@ -5,6 +5,7 @@ import ../rules/gutter { GapId, Gutter, Kind }
 import ./brush { Brush }
 import ./sprites { origin }
 import ./figures { Tone }
+import ./pill { drawn_radius }
 import ./placement { Placement }
 import ./layout
 import ./passage { leaf_pose }
@@ -41,11 +42,10 @@ fn draw_figure(brush: Brush, placed: Placement) {
   (figure, pill) = (placed.figure, placed.pill)
   (background, ink) = colors(figure.tone)
   brush.upright(brush.camera.to_street(pill.at), () => {
-    // It's drawn with a radius of 11, and scaled to fit its pill.
-    size = pill.radius / 11.0
+    size = pill.radius / drawn_radius
     brush.pen.scale(size / brush.camera.scale, size / brush.camera.scale)
     reach = pill.reach / size
-    brush.line([Point(-reach, 0.0), Point(reach, 0.0)], 22.0, background)
+    brush.line([Point(-reach, 0.0), Point(reach, 0.0)], 2.0 * drawn_radius, background)
     brush.pen.font = "700 16px system-ui, sans-serif"
     brush.pen.text_align = :center
     brush.pen.fill_style = ink

@@ -1,15 +1,12 @@
 // Finds each figure a place on the canvas where it hides nothing that the player has to see.
 import ../rules/drift { Scene }
 import ../rules/gutter { GapId, Gutter }
-import ./camera { Camera, legible_scale }
+import ./camera { Camera }
 import ./figures { Figure }
 import ./layout
 import ./passage { Pose, leaf_pose, twig_pose }
+import ./pill { Pill }
 import ./point { Point }
-
-// The shape that's within `radius` of a level line, which runs `reach` each way from `at`. These
-// are in the canvas's pixels.
-pub data Pill { at: Point, reach: F64 = 0.0, radius: F64 }
 
 pub data Placement { figure: Figure, pill: Pill, is_clear: Bool }
 
@@ -91,9 +88,10 @@ fn best_placement(
   figure: Figure,
   crowd: Crowd,
 ) -> Placement {
+  shape = Pill.fitting(figure.text, camera.scale)
   var tried = List<Pill>()
   for spots in [figure.spots[..], figure.spares[..]] {
-    var pills = spots.map(spot => pill_at(camera, figure, spot))
+    var pills = spots.map(spot => shape.moved_to(camera.to_canvas(spot), camera.size))
     if figure.dam is some(id) { sort_for_dam(edit pills, camera, gutter, scene, id) }
 
     // A usual spot that only cuts into the discs' margin is better than a spare.
@@ -132,17 +130,6 @@ fn is_astray(camera: Camera, gutter: Gutter, scene: Scene, figure: Figure, pill:
   dams.min_by(id => (camera.to_canvas(layout.along_gap(gutter, id, 0.5)) - pill.at).length()) != own
 }
 
-fn pill_at(camera: Camera, figure: Figure, spot: Point) -> Pill {
-  size = 0.9 * max(camera.scale, legible_scale)
-  (reach, radius) = ((3.9 * F64(figure.text.char_count() - 1) + 0.1) * size, 11.0 * size)
-
-  // One that would run off the canvas is nudged back on.
-  at = camera.to_canvas(spot)
-  x = max(min(at.x, camera.size.x - reach - radius), reach + radius)
-  y = max(min(at.y, camera.size.y - radius), radius)
-  Pill { at: Point(x, y), reach, radius }
-}
-
 // The best are near the dam, and far from any other dam that they could seem to belong to. Less
 // urgently, they're also far from the moss of the other narrow gaps.
 fn sort_for_dam(edit pills: List<Pill>, camera: Camera, gutter: Gutter, scene: Scene, id: GapId) {
@@ -165,17 +152,4 @@ fn footprint(camera: Camera, pose: Pose, discs: [(F64, F64, F64)]) -> List<Pill>
     at: camera.part_to_canvas(pose.at, pose.angle, Point(x, y)),
     radius: radius * camera.scale,
   })
-}
-
-// How far this pill cuts into the others, in all.
-fn Pill.overlap(self, others: [Pill]) -> F64 {
-  var total = 0.0
-  for other in others {
-    (rise, room) = ((@at.y - other.at.y).abs(), @radius + other.radius)
-    if rise >= room { continue }
-    run = max((@at.x - other.at.x).abs() - @reach - other.reach, 0.0)
-    total += max(room - Point(run, rise).length(), 0.0)
-  }
-
-  total
 }
