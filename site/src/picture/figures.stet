@@ -76,11 +76,8 @@ fn dam_figure(gutter: Gutter, id: GapId, current: Current, leaves: Size) -> Figu
   spots = beside_dam(gutter, id, [0.34, 0.42, 0.5, 0.58, 0.66], [44.0, 54.0, 64.0])
   spares = beside_dam(gutter, id, [0.18, 0.26, 0.74, 0.82], [44.0, 54.0, 64.0])
     + beside_dam(gutter, id, [0.34, 0.42, 0.5, 0.58, 0.66], [36.0, 74.0])
-  if current.bursts {
-    Figure { spots, spares, text: "{current.pressure} > {leaves}", tone: :bursting, dam: id }
-  } else {
-    Figure { spots, spares, text: "{current.pressure} ≤ {leaves}", tone: :holding, dam: id }
-  }
+  (sign, tone) = if current.bursts { (">", Tone.bursting) } else { ("≤", Tone.holding) }
+  Figure { spots, spares, text: "{current.pressure} {sign} {leaves}", tone, dam: id }
 }
 
 // Points on the two cobbles beside a dam, so far along its gap and so far to either side.

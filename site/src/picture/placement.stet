@@ -8,6 +8,7 @@ import ./passage { Pose, leaf_pose, twig_pose }
 import ./pill { Pill }
 import ./point { Point }
 
+// `is_clear` is false if the figure found no room, and so hides something.
 pub data Placement { figure: Figure, pill: Pill, is_clear: Bool }
 
 // Discs that cover what sprites.stet draws, as each one's x, y and radius.
@@ -24,27 +25,36 @@ const boat_discs = [(0.0, 0.0, 30.0)]
 // The discs are this much larger than what they cover.
 const disc_margin = 2.0
 
-// What's on the canvas so far. `lying` is the twig and the dams. Where a figure has to choose, it
-// hides what's `afloat` sooner than those, or another figure.
-data Crowd { lying: List<Pill>, afloat: List<Pill>, written: List<Pill> = [] }
+// A narrow gap, and where its middle is on the canvas.
+data Narrows { id: GapId, middle: Point, has_dam: Bool }
+
+// What's on the canvas so far. `lying` is the twig and the dams, `afloat` is the boat and the other
+// leaves, and `written` is the figures that have been placed.
+data Crowd {
+  camera: Camera,
+  narrows: List<Narrows>,
+  lying: List<Pill>,
+  afloat: List<Pill>,
+  written: List<Pill> = [],
+}
 
 // `laid` is where the twig lies, which isn't the scene's twig while the player tries another gap.
 pub fn place(camera: Camera, gutter: Gutter, scene: Scene, laid: GapId?) -> List<Placement> {
-  crowd = crowd_of(camera, gutter, scene, laid)
+  var crowd = Crowd(camera, gutter, scene, laid)
 
   // The figures with the least choice go first.
   var order = figures.read_all(gutter, scene).sorted_by(it => it.spots.size)
-  placed = place_in_order(camera, gutter, scene, order, crowd)
+  placed = crowd.write_afresh(order)
 
   // One that finds no clear spot may have lost it to a figure that could have gone elsewhere.
-  crowded = placed.find_where(placement => not placement.is_clear) else return placed
+  crowded = placed.find_where(it => not it.is_clear) else return placed
   first = order.remove(crowded)
   order.insert(0, first)
-  retried = place_in_order(camera, gutter, scene, order, crowd)
-  if retried.all(placement => placement.is_clear) { retried } else { placed }
+  retried = crowd.write_afresh(order)
+  if retried.all(it => it.is_clear) { retried } else { placed }
 }
 
-fn crowd_of(camera: Camera, gutter: Gutter, scene: Scene, laid: GapId?) -> Crowd {
+fn Crowd.new(camera: Camera, gutter: Gutter, scene: Scene, laid: GapId?) -> Crowd {
   var lying = footprint(camera, twig_pose(gutter, scene.twig), twig_discs)
   if laid != scene.twig {
     lying += footprint(camera, twig_pose(gutter, laid), twig_discs)
@@ -61,89 +71,16 @@ fn crowd_of(camera: Camera, gutter: Gutter, scene: Scene, laid: GapId?) -> Crowd
     }
   }
 
-  Crowd { lying, afloat }
+  // Only a dam's figure goes by the narrow gaps, so a scene with no dams needn't find them.
+  has_dams = scene.leaves.any(leaf => leaf is :lodged(_))
+  narrows: List<Narrows> = if has_dams { find_narrows(camera, gutter, scene) } else { [] }
+  Crowd { camera, narrows, lying, afloat }
 }
 
-fn place_in_order(
-  camera: Camera,
-  gutter: Gutter,
-  scene: Scene,
-  order: [Figure],
-  take crowd: Crowd,
-) -> List<Placement> {
-  var placed = List<Placement>()
-  for figure in order {
-    placement = best_placement(camera, gutter, scene, figure, crowd)
-    crowd.written.push(placement.pill)
-    placed.push(placement)
-  }
-
-  placed
-}
-
-fn best_placement(
-  camera: Camera,
-  gutter: Gutter,
-  scene: Scene,
-  figure: Figure,
-  crowd: Crowd,
-) -> Placement {
-  shape = Pill.fitting(figure.text, camera.scale)
-  var tried = List<Pill>()
-  for spots in [figure.spots[..], figure.spares[..]] {
-    var pills = spots.map(spot => shape.moved_to(camera.to_canvas(spot), camera.size))
-    if figure.dam is some(id) { sort_for_dam(edit pills, camera, gutter, scene, id) }
-
-    // A usual spot that only cuts into the discs' margin is better than a spare.
-    for leeway in [0.0, disc_margin * camera.scale] {
-      for pill in pills {
-        if crowd.has_room(pill, leeway) and not is_astray(camera, gutter, scene, figure, pill) {
-          return Placement { figure, pill, is_clear: true }
-        }
-      }
-    }
-
-    tried += pills
-  }
-
-  // A small screen may have no spot that's clear.
-  pill = tried.min_by(it => {
-    overlap = it.overlap(crowd.lying) + it.overlap(crowd.written)
-    (
-      overlap > 0.0,
-      is_astray(camera, gutter, scene, figure, it),
-      overlap + it.overlap(crowd.afloat),
-    )
-  }) else panic("every figure has a spot")
-
-  Placement { figure, pill, is_clear: false }
-}
-
-fn Crowd.has_room(self, pill: Pill, leeway: F64) -> Bool {
-  pill.overlap(@lying) <= leeway and pill.overlap(@written) == 0.0 and pill.overlap(@afloat) == 0.0
-}
-
-// Whether a dam's figure would be nearer to another dam than to its own.
-fn is_astray(camera: Camera, gutter: Gutter, scene: Scene, figure: Figure, pill: Pill) -> Bool {
-  own = figure.dam else return false
-  dams = scene.leaves.filter_map(leaf => if leaf is :lodged(id) { some(id) } else { none })
-  dams.min_by(id => (camera.to_canvas(layout.along_gap(gutter, id, 0.5)) - pill.at).length()) != own
-}
-
-// The best are near the dam, and far from any other dam that they could seem to belong to. Less
-// urgently, they're also far from the moss of the other narrow gaps.
-fn sort_for_dam(edit pills: List<Pill>, camera: Camera, gutter: Gutter, scene: Scene, id: GapId) {
-  dam = camera.to_canvas(layout.along_gap(gutter, id, 0.5))
-  rivals = gutter.gap_ids()
-    .filter(other => other != id and gutter.gap(other).width == :narrow)
-    .map(other => {
-      weight = if scene.dam_size(other) > 0 { 2.0 } else { 1.0 }
-      (camera.to_canvas(layout.along_gap(gutter, other, 0.5)), weight)
-    })
-
-  pills.sort_by(pill => {
-    pull = rivals.map(((at, weight)) => weight / (pill.at - at).length()).max() else 1.0
-    (pill.at - dam).length() * pull
+fn find_narrows(camera: Camera, gutter: Gutter, scene: Scene) -> List<Narrows> {
+  gutter.gap_ids().filter(id => gutter.gap(id).width == :narrow).map(id => {
+    middle = camera.to_canvas(layout.along_gap(gutter, id, 0.5))
+    Narrows { id, middle, has_dam: scene.dam_size(id) > 0 }
   })
 }
 
@@ -152,4 +89,74 @@ fn footprint(camera: Camera, pose: Pose, discs: [(F64, F64, F64)]) -> List<Pill>
     at: camera.part_to_canvas(pose.at, pose.angle, Point(x, y)),
     radius: radius * camera.scale,
   })
+}
+
+fn Crowd.write_afresh(edit self, order: [Figure]) -> List<Placement> {
+  @written.clear()
+  var placed = List<Placement>()
+  for figure in order {
+    best = @best_placement(figure)
+    @written.push(best.pill)
+    placed.push(best)
+  }
+
+  placed
+}
+
+// A figure takes a usual spot that's clear, or else a spare that is, or else the least bad of all.
+fn Crowd.best_placement(self, figure: Figure) -> Placement {
+  usual = @pills_at(figure, figure.spots)
+  if @first_clear(figure, usual) is some(pill) { return Placement { figure, pill, is_clear: true } }
+
+  spare = @pills_at(figure, figure.spares)
+  if @first_clear(figure, spare) is some(pill) { return Placement { figure, pill, is_clear: true } }
+
+  Placement { figure, pill: @least_bad(figure, usual + spare), is_clear: false }
+}
+
+// The figure's pill at each of these points of the street, with the best first.
+fn Crowd.pills_at(self, figure: Figure, spots: [Point]) -> List<Pill> {
+  shape = Pill.fitting(figure.text, @camera.scale)
+  var pills = spots.map(spot => shape.moved_to(@camera.to_canvas(spot), @camera.size))
+  if figure.dam is some(id) { @sort_for_dam(edit pills, id) }
+  pills
+}
+
+// The best are near the dam, and far from any other dam that they could seem to belong to. Less
+// urgently, they're also far from the moss of the other narrow gaps.
+fn Crowd.sort_for_dam(self, edit pills: List<Pill>, id: GapId) {
+  dam = @narrows.first_where(it => it.id == id) else panic("a dam is in a narrow gap")
+  rivals = @narrows.filter(it => it.id != id)
+  pills.sort_by(pill => {
+    pulls = rivals.map(it => (if it.has_dam { 2.0 } else { 1.0 }) / (pill.at - it.middle).length())
+    (pill.at - dam.middle).length() * (pulls.max() else 1.0)
+  })
+}
+
+// One that touches nothing is best, but one that only cuts into the discs' margin will do.
+fn Crowd.first_clear(self, figure: Figure, pills: [Pill]) -> Pill? {
+  if pills.first_where(pill => @is_clear(figure, pill, 0.0)) is some(pill) { return pill }
+  pills.first_where(pill => @is_clear(figure, pill, disc_margin * @camera.scale))
+}
+
+fn Crowd.is_clear(self, figure: Figure, pill: Pill, leeway: F64) -> Bool {
+  pill.overlap(@lying) <= leeway
+    and pill.overlap(@written) == 0.0
+    and pill.overlap(@afloat) == 0.0
+    and not @is_astray(figure, pill)
+}
+
+// Worst is to hide the twig, a dam or another figure, and next worst is to be astray. After that,
+// it goes by how much is hidden in all.
+fn Crowd.least_bad(self, figure: Figure, pills: [Pill]) -> Pill {
+  pills.min_by(pill => {
+    overlap = pill.overlap(@lying) + pill.overlap(@written)
+    (overlap > 0.0, @is_astray(figure, pill), overlap + pill.overlap(@afloat))
+  }) else panic("every figure has a spot")
+}
+
+// Whether a dam's figure would be nearer to another dam than to its own.
+fn Crowd.is_astray(self, figure: Figure, pill: Pill) -> Bool {
+  own = figure.dam else return false
+  @narrows.filter(it => it.has_dam).min_by(it => (it.middle - pill.at).length())?.id != own
 }
