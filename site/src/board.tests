@@ -1,6 +1,7 @@
 import test_tabs { BrowserTab, TestColor, css, wait }
 import ./narration
 import ./picture/passage
+import ./picture/screens { Promised }
 import ./player { gap, moves, open_game, outlook, phone, pixel, tap, touch, wait_for_ending }
 import ./rules/drift { Scene }
 import ./rules/levels { Level }
@@ -274,7 +275,7 @@ test "on a touch phone, all the leaves that float in Downpour 14 are painted" {
 
 test "on a wide screen, a spill's figure keeps off the twig on the curb" {
   set_time_limit(120s)
-  tab = open_game(lamplight, window: (1280, 800), pixel_ratio: 2.0, is_calm: true)
+  tab = open_game(lamplight, window: Promised.laptop.window, pixel_ratio: 2.0, is_calm: true)
   player.point_at(tab, gap(1, 1, :left))
   wait(1s)
   expect colors_near(tab, layout.spill_point(1) + Point(-30.0, 0.0)).has(spilling_color)
@@ -310,19 +311,21 @@ test "on a phone, moss shows beside just the narrow gaps, and a tap aims at the 
   }
 }
 
-// picture/placement.tests places the figures on canvases of these sizes.
 test "a phone and a laptop leave the gutter the room that its figures were tested in" {
   set_time_limit(120s)
-  (width, height, has_touch, room) = each(
-    (390, 700, false, 486.0),
-    (390, 700, true, 479.5),
-    (1280, 800, false, 664.0),
-    (1280, 800, true, 664.0),
+  (least, has_touch) = each(
+    (Promised.phone_long_tip, false),
+    (Promised.touch_phone_long_tip, true),
+    (Promised.laptop, false),
+    (Promised.laptop, true),
   )
-  tab = open_game(window: (width, height), has_touch: has_touch, frame_rate: 1)
+
+  // A phone's height has been rounded up to a whole pixel.
+  room = least.screen.canvas - Point(0.0, if least.screen.is_tall { 0.5 } else { 0.0 })
+  tab = open_game(window: least.window, has_touch: has_touch, frame_rate: 1)
   for number in 0..=levels.all.size {
     if number == 0 { player.sail(tab, "Downpour", 500) } else { player.open_level(tab, number) }
     box = tab.bounding_box(css("canvas"))
-    expect box.width == F64(width) and box.height >= room
+    expect box.width == room.x and box.height >= room.y
   }
 }

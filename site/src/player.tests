@@ -3,6 +3,7 @@ import test_tabs { BrowserTab, TestColor, css, open_blank_tab }
 import ./picture/camera { Camera, Screen }
 import ./picture/layout
 import ./picture/point { Point }
+import ./picture/screens { Promised }
 import ./rules/drift { Scene }
 import ./rules/fork { Side }
 import ./rules/gutter { Gutter }
@@ -11,7 +12,7 @@ import ./rules/level_id
 import ./rules/solving { promised_moves, solve }
 import ./rules/voyage { Turn }
 
-pub const phone = (390, 700)
+pub const phone = Promised.phone.window
 
 // Opens the page in a new tab. `window` is 1280 by 800 unless it's given, and `logbook` is what's
 // already saved. Every frame has to be painted, so a long test asks for fewer of them.

@@ -1,8 +1,10 @@
 // Picks the seeds that make good gutters. scripts/find_seeds.sh runs it, and the page never does.
-import ./picture/placement { always_keeps_clear, every_position }
 import ./picture/layout { arrows_reach_every_gap }
+import ./picture/placement { first_clash, shows_moss }
+import ./picture/screens { seed_screens }
 import ./rules/chart { Chart }
 import ./rules/deal { Weather }
+import ./rules/positions { every_position }
 import ./rules/search { Search }
 import ./rules/sketch
 import ./rules/solving { promised_moves }
@@ -20,6 +22,10 @@ fn has_par(chart: Chart, par: Int) -> Bool {
   }
 
   false
+}
+
+fn always_keeps_clear(chart: Chart) -> Bool {
+  seed_screens.all(it => shows_moss(chart, it.screen) and first_clash(chart, it.screen, 1) is none)
 }
 
 // The cheapest questions come first.

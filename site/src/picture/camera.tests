@@ -1,13 +1,6 @@
 import ../rules/deal { Weather }
 import ../rules/levels
-
-pub fn tall(width: F64, height: F64) -> Screen {
-  Screen { canvas: Point(width, height), is_tall: true }
-}
-
-pub fn wide(width: F64, height: F64) -> Screen {
-  Screen { canvas: Point(width, height), is_tall: false }
-}
+import ./screens { Promised, tall, wide }
 
 test "every junction and the child's puddle show, on a wide screen and on a tall one" {
   gutter = levels.all[each(0..levels.all.size)].chart().gutter
@@ -36,11 +29,16 @@ test "flipped, downstream is down or to the left, and the curb is still on the b
   expect across.to_street(Point(400.0, 400.0)).y < layout.curb_y
 }
 
-const screens = [tall(390.0, 507.0), tall(320.0, 284.0), wide(320.0, 284.0), wide(1280.0, 664.0)]
+const shapes = [
+  Promised.phone.screen,
+  tall(320.0, 284.0),
+  wide(320.0, 284.0),
+  Promised.laptop.screen,
+]
 
 test "a flipped view shows the same part of the street, just as large" {
   gutter = levels.all[each(0..levels.all.size)].chart().gutter
-  for screen in screens {
+  for screen in shapes {
     (usual, flipped) = (Camera(gutter, screen), Camera(gutter, screen, is_flipped: true))
     expect flipped.visible() == usual.visible()
     expect (flipped.scale, flipped.stretch) == (usual.scale, usual.stretch)
@@ -49,7 +47,7 @@ test "a flipped view shows the same part of the street, just as large" {
 
 test "an arrow moves the aim the way that it points, unless no gap lies that way" {
   gutter = levels.all[each(0..levels.all.size)].chart().gutter
-  camera = Camera(gutter, screens[each(0..screens.size)], is_flipped: each(false, true))
+  camera = Camera(gutter, shapes[each(0..shapes.size)], is_flipped: each(false, true))
   middles = gutter.gap_ids().map(id => camera.to_canvas(layout.along_gap(gutter, id, 0.5)))
 
   // Gaps in one row are out of line by less than this, since their corners are nudged.
@@ -66,7 +64,7 @@ test "an arrow moves the aim the way that it points, unless no gap lies that way
 test "the middle of a gap on the canvas picks that gap, however far the lanes are spread" {
   gutter = levels.all[each(0..levels.all.size)].chart().gutter
   is_flipped = each(false, true)
-  for screen in screens {
+  for screen in shapes {
     camera = Camera(gutter, screen, is_flipped: is_flipped)
     for id in gutter.gap_ids() {
       pixel = camera.to_canvas(layout.along_gap(gutter, id, 0.5))
@@ -107,7 +105,7 @@ fn Bounds.overlaps(self, other: Bounds) -> Bool {
 
 fn check_flipped_boat_and_child(gutter: Gutter) {
   junctions = List.filled_by(gutter.junctions.size, at => layout.junction_point(gutter, at))
-  for screen in screens[..]
+  for screen in shapes[..]
       + [tall(320.0, 330.0), tall(375.0, 316.0), wide(568.0, 192.0), tall(768.0, 880.0)] {
     camera = Camera(gutter, screen, is_flipped: true)
     child = child_bounds(camera, gutter)

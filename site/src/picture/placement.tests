@@ -4,29 +4,11 @@ import ../rules/deal { Weather }
 import ../rules/fork { Side }
 import ../rules/gutter { gap_at, junction_at }
 import ../rules/levels
-import ./camera { Screen, tall, wide }
+import ../rules/positions { every_position, twig_places }
+import ./camera { Screen }
 import ./passage { Pose }
 import ./paving
-
-// The canvas at 390 by 700, under a tip of one line and of two, and at 1280 by 800.
-const promised_screens = [tall(390.0, 507.0), tall(390.0, 487.0), wide(1280.0, 664.0)]
-
-// The first two again, with a touch screen's larger buttons.
-const touch_screens = [tall(390.0, 499.0), tall(390.0, 480.0)]
-
-// Every way that a player can bring the boat and the leaves to lie, before the voyage is over.
-pub fn every_position(gutter: Gutter, start: Scene) -> List<Scene> {
-  var pending: List<Scene> = [start], seen = Set.of([start]), positions = List<Scene>()
-  while pending.pop() is some(scene) {
-    positions.push(scene)
-    for twig in twig_places(gutter) {
-      next = Scene { ..Scene { ..scene, twig }.drifted(gutter), twig: none }
-      if not next.is_over(gutter) and seen.add(next) { pending.push(next) }
-    }
-  }
-
-  positions
-}
+import ./screens { Promised, seed_screens, tall, wide }
 
 // One scene for each set of dams that a player can bring about. Nothing else bears on what the
 // figures say.
@@ -38,12 +20,6 @@ fn every_set_of_dams(gutter: Gutter, start: Scene) -> List<Scene> {
   }
 
   by_dams.values()
-}
-
-fn twig_places(gutter: Gutter) -> List<GapId?> {
-  var places: List<GapId?> = [none]
-  for id in gutter.gap_ids() { places.push(id) }
-  places
 }
 
 // Points round the edges of what sprites.stet draws.
@@ -130,7 +106,7 @@ fn previews(chart: Chart, stride: Int) -> List<(Scene, GapId?)> {
   found
 }
 
-fn first_clash(chart: Chart, screen: Screen, stride: Int, is_flipped: Bool = false) -> Text? {
+pub fn first_clash(chart: Chart, screen: Screen, stride: Int, is_flipped: Bool = false) -> Text? {
   camera = Camera(chart.gutter, screen, is_flipped: is_flipped)
   for (scene, laid) in previews(chart, stride) {
     placed = place(camera, chart.gutter, scene, laid)
@@ -156,7 +132,7 @@ fn Moss.is_hidden(self, placed: [Placement]) -> Bool {
   3 * @tufts.count(tuft => near.any(placement => covers(placement.pill, tuft))) > @tufts.size
 }
 
-fn shows_moss(chart: Chart, screen: Screen, is_flipped: Bool = false) -> Bool {
+pub fn shows_moss(chart: Chart, screen: Screen, is_flipped: Bool = false) -> Bool {
   (gutter, camera) = (chart.gutter, Camera(chart.gutter, screen, is_flipped: is_flipped))
   mosses = mosses_of(camera, gutter)
   for scene in every_set_of_dams(gutter, chart.start) {
@@ -169,26 +145,20 @@ fn shows_moss(chart: Chart, screen: Screen, is_flipped: Bool = false) -> Bool {
   true
 }
 
-pub fn always_keeps_clear(chart: Chart) -> Bool {
-  promised_screens.all(
-    screen => shows_moss(chart, screen) and first_clash(chart, screen, 1) is none
-  )
-}
-
 // slow/every_preview.sh makes this 1.
 const gate_stride = 30
 
 test "wherever the twig lies or is tried, no figure covers it, a dam or another figure" {
   set_time_limit(240s)
   chart = levels.all[each(0..levels.all.size)].chart()
-  screen = promised_screens[each(0..promised_screens.size)]
+  screen = each(seed_screens).screen
   expect first_clash(chart, screen, gate_stride, is_flipped: each(false, true)) is none
 }
 
 test "most of each narrow gap's moss shows, whatever the figures" {
   set_time_limit(120s)
   chart = levels.all[each(0..levels.all.size)].chart()
-  screen = promised_screens[each(0..promised_screens.size)]
+  screen = each(seed_screens).screen
   expect shows_moss(chart, screen, is_flipped: each(false, true))
 }
 
@@ -196,7 +166,7 @@ test "on any screen, every figure is in view and 15 pixels tall" {
   Chart { gutter, start } = levels.all[each(0..levels.all.size)].chart()
   small_screens = [tall(320.0, 284.0), wide(320.0, 284.0), tall(360.0, 410.0), wide(568.0, 192.0)]
   is_flipped = each(false, true)
-  for screen in promised_screens[..] + small_screens {
+  for screen in Promised.all.map(it => it.screen) + small_screens {
     (camera, size) = (Camera(gutter, screen, is_flipped: is_flipped), screen.canvas)
     for twig in twig_places(gutter) {
       for placement in place(camera, gutter, Scene { ..start, twig }, none) {
@@ -214,7 +184,7 @@ test "on any screen, every figure is in view and 15 pixels tall" {
 test "in a dealt gutter, the figures keep clear as they do in the twelve" {
   set_time_limit(240s)
   chart = deal.level(each(Weather.all), 25 * each(1..=20)).chart()
-  screen = promised_screens[each(0..promised_screens.size)]
+  screen = each(seed_screens).screen
   expect first_clash(chart, screen, gate_stride) is none
   expect shows_moss(chart, screen)
 }
@@ -224,7 +194,7 @@ test "in a dealt gutter, flipping leaves each figure on the same spot of the str
   set_time_limit(960s)
   chart = deal.level(each(Weather.all), 25 * each(1..=20)).chart()
   for (scene, laid) in previews(chart, gate_stride) {
-    for screen in promised_screens {
+    for screen in seed_screens.map(it => it.screen) {
       usual = place(Camera(chart.gutter, screen), chart.gutter, scene, laid)
       flipped = place(Camera(chart.gutter, screen, is_flipped: true), chart.gutter, scene, laid)
       expect flipped.map(placement => placement.figure) == usual.map(placement => placement.figure)
@@ -278,7 +248,7 @@ fn afloat_at(gutter: Gutter, scene: Scene, column: Int, lane: Int) -> Int {
 
 test "on a phone, Downpour 14 opens with three leaves to be seen past its dam" {
   Chart { gutter, start } = deal.level(:downpour, 14).chart()
-  camera = Camera(gutter, touch_screens[0], is_flipped: each(false, true))
+  camera = Camera(gutter, Promised.touch_phone.screen, is_flipped: each(false, true))
   placed = place(camera, gutter, start, none)
   expect afloat_at(gutter, start, 3, 3) == 3 and placed.any(it => it.figure.text == "3 > 2")
   expect most_hidden(camera, gutter, start, placed) <= 0.5
@@ -287,7 +257,7 @@ test "on a phone, Downpour 14 opens with three leaves to be seen past its dam" {
 
 test "on a phone, five leaves can be seen in the middle of Shower 70" {
   Chart { gutter, start } = deal.level(:shower, 70).chart()
-  camera = Camera(gutter, touch_screens[0], is_flipped: each(false, true))
+  camera = Camera(gutter, Promised.touch_phone.screen, is_flipped: each(false, true))
   scene = Scene { ..start, twig: gap_at(gutter, 4, 1, :left) }.drifted(gutter).drifted(gutter)
   expect afloat_at(gutter, scene, 4, 1) == 3 and afloat_at(gutter, scene, 3, 2) == 2
   placed = place(camera, gutter, scene, scene.twig)
@@ -360,19 +330,20 @@ fn first_fault(chart: Chart, screens: [Screen], stride: Int) -> Text? {
 test "wherever things float, no figure hides half a leaf, and each still keeps clear of the rest" {
   set_time_limit(240s)
   chart = levels.all[each(0..levels.all.size)].chart()
-  expect first_fault(chart, promised_screens[..] + touch_screens, 4 * gate_stride) is none
+  expect first_fault(chart, Promised.all.map(it => it.screen), 4 * gate_stride) is none
 }
 
 test "in a dealt gutter too, no figure hides half a leaf" {
   set_time_limit(240s)
   chart = deal.level(each(Weather.all), 25 * each(1..=20)).chart()
-  screens = [promised_screens[0], promised_screens[2], touch_screens[0]]
+  screens = [Promised.phone.screen, Promised.laptop.screen, Promised.touch_phone.screen]
   expect first_fault(chart, screens, 6 * gate_stride) is none
 }
 
 test "between the last dams of The Long Way Round, a figure with barely room keeps off the moss" {
   Chart { gutter, start } = levels.all[9].chart()
-  camera = Camera(gutter, each(promised_screens[1], touch_screens[1]))
+  camera =
+    Camera(gutter, each(Promised.phone_long_tip.screen, Promised.touch_phone_long_tip.screen))
   var scene = Scene { boat: start.boat, twig: gap_at(gutter, 9, 4, :right) }
   for (column, lane, side, size) in [(8, 3, Side.left, 2), (9, 4, :left, 3), (9, 4, :right, 2)] {
     for _ in 0..size {
@@ -385,7 +356,7 @@ test "between the last dams of The Long Way Round, a figure with barely room kee
 
 test "in Breaking Point, a flow that the boat would cover is written upstream of its dam" {
   Chart { gutter, start } = levels.all[4].chart()
-  camera = Camera(gutter, promised_screens[2])
+  camera = Camera(gutter, Promised.laptop.screen)
   var scene = start
   for twig in [gap_at(gutter, 0, 2, :right), gap_at(gutter, 3, 1, :left)] {
     scene = Scene { ..scene.drifted(gutter), twig }.drifted(gutter)
