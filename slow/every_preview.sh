@@ -1,5 +1,6 @@
 #!/bin/sh
-# Checks the figures' places in every preview, where the gate's test takes a sample.
+# Checks the figures' places in every preview, and in 30 times as many scenes of floating things as
+# the gate does.
 set -e
 cd "$(dirname "$0")/.."
 copy=$(mktemp -d)

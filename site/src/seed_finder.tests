@@ -1,6 +1,6 @@
 // Picks the seeds that make good gutters. scripts/find_seeds.sh runs it, and the page never does.
 import ./picture/layout { arrows_reach_every_gap }
-import ./picture/placement { first_clash, shows_moss }
+import ./picture/legibility { Rule, first_fault, usual_view }
 import ./picture/screens { seed_screens }
 import ./rules/chart { Chart }
 import ./rules/deal { Weather }
@@ -24,8 +24,11 @@ fn has_par(chart: Chart, par: Int) -> Bool {
   false
 }
 
+// These are the rules that the seeds were picked by. Asking for more would find other seeds.
 fn always_keeps_clear(chart: Chart) -> Bool {
-  seed_screens.all(it => shows_moss(chart, it.screen) and first_clash(chart, it.screen, 1) is none)
+  rules: List<Rule> = [:off_the_twig, :off_the_dams, :off_each_other, :nearest_own_dam]
+  first_fault(chart, [:moss_shows], :at_rest, seed_screens, usual_view) is none
+    and first_fault(chart, rules, :previews(1), seed_screens, usual_view) is none
 }
 
 // The cheapest questions come first.
