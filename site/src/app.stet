@@ -1,6 +1,7 @@
 // A puzzle in which one twig, and the leaves that it steers, bring a paper boat home.
 import icons { Icon }
 import widgets/toasts
+import ./aiming
 import ./board { Board }
 import ./ending { Ending }
 import ./help { Help }
@@ -21,7 +22,7 @@ var shows_help = false
 fn status() -> Text {
   (gutter, voyage) = (session.chart.gutter, session.voyage)
   if session.aim is some(gap) {
-    return narration.preview(gutter, voyage.scene, gap) + board.device.prompt
+    return narration.preview(gutter, voyage.scene, gap) + aiming.aimed_by.prompt
   }
 
   if hint.verdict is some(verdict) {
@@ -81,7 +82,7 @@ view Controls() {
       <div><dt>"Par"</dt><dd>{session.level.par}</dd></div>
     </dl>
     <p class="outlook" role="status"><span>{status()}</span></p>
-    <p class="outlook-room">"{narration.longest}{board.Device.finger.prompt}"</p>
+    <p class="outlook-room">"{narration.longest}{aiming.Device.finger.prompt}"</p>
     <div class="actions">
       <button disabled={not session.can_play} on.click={hint.ask()}>
         <Icon name={icons.lightbulb}/>"Hint"

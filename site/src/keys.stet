@@ -1,6 +1,6 @@
 // The keyboard's shortcuts.
 import widgets/shortcuts { Command }
-import ./board
+import ./aiming
 import ./flip
 import ./hint
 import ./picture/point { Point }
@@ -26,7 +26,7 @@ var listener = shortcuts.Listener()
 pub fn press(event: KeyEvent) {
   pressed = @listener.press(event, commands) else return
   match pressed {
-    :aim(direction) => board.nudge_aim(direction)
+    :aim(direction) => aiming.nudge(direction)
     :stop_aiming => session.aim_at(none)
     :drift => session.play(:drift)
     :undo => session.take_back()

@@ -1,8 +1,29 @@
 import random
 import test_tabs { css }
-import ./player { open_game, outlook }
+import ./player { open_game, outlook, wait_for_ending }
 
 with test_tabs
+
+test "a level can be played by the keyboard alone" {
+  tab = open_game()
+  tab.press("d")
+  expect outlook(tab) == "Left alone, the boat meets a drain in 1 turn."
+  tab.press(each("z", "r"))
+  for key in ["right", "right", "up"] { tab.press(key) }
+  expect outlook(tab) == "With the twig here, the boat is home in 4 turns. Enter drops it."
+  tab.press("enter")
+  expect wait_for_ending(tab).starts_with("Safe home! 1 twig move.")
+  tab.press("enter")
+  expect player.level_name(tab) == "2. One Twig, Two Turns"
+}
+
+test "keys do nothing to the gutter behind a dialog" {
+  tab = open_game()
+  tab.click("Gutters")
+  tab.press("d")
+  tab.press("escape")
+  expect tab.is_disabled("Undo")
+}
 
 test "Enter isn't offered for the twig while it would press Restart" {
   tab = open_game()

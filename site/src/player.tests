@@ -140,6 +140,11 @@ pub fn shows_boat(tab: BrowserTab, column: Int, lane: Int) -> Bool {
   sail.r > 230 and sail.g > 230 and sail.b > 230
 }
 
+// Looks for the strongest branch's figure in the middle of a gap.
+pub fn has_white_figure(tab: BrowserTab, middle: Point) -> Bool {
+  color_at(tab, middle + Point(-7.5, 0.0)).r > 200
+}
+
 // Looks at the gap that leaves a junction, to one side of its figure and any route.
 pub fn shows_water(tab: BrowserTab, column: Int, lane: Int, side: Side) -> Bool {
   downstream = (gap(column, lane, side) - layout.corner(column, lane)).unit()

@@ -35,7 +35,8 @@ pub type Sample =
   // Each set of dams, with the twig lying in each place or tried from the curb. Of the ways to lift
   // it from one gap and try it in another, this takes one in `stride`.
   | previews(stride: Int)
-  // Of the ways to put the twig in each position, wherever things float, this draws one in `stride`.
+  // Of the ways to put the twig in each position, wherever things float, this draws one in
+  // `stride`.
   | floating(stride: Int)
 
 pub data Fault { rule: Rule, screen: Promised, is_flipped: Bool, shown: Shown }
@@ -57,7 +58,9 @@ pub fn first_fault(
     for is_flipped in views {
       checker = Checker(chart.gutter, screen, is_flipped)
       for shown in sample.scenes(chart.gutter, positions, edit draw) {
-        if checker.broken(rules, shown) is [rule, ..] { return Fault { rule, screen, is_flipped, shown } }
+        if checker.broken(rules, shown) is [rule, ..] {
+          return Fault { rule, screen, is_flipped, shown }
+        }
       }
     }
   }
@@ -94,7 +97,10 @@ pub fn previews(gutter: Gutter, positions: [Scene], stride: Int) -> List<Shown> 
 fn every_set_of_dams(gutter: Gutter, positions: [Scene]) -> List<Scene> {
   gaps = gutter.gap_ids()
   var by_dams = Map<List<Size>, Scene>()
-  for scene in positions { _ = by_dams.get_or_insert(gaps.map(id => scene.dam_size(id)), scene) }
+  for scene in positions {
+    _ = by_dams.get_or_insert(gaps.map(id => scene.dam_size(id)), scene)
+  }
+
   by_dams.values()
 }
 
@@ -189,7 +195,9 @@ fn Checker.twig_outline(self, twig: GapId?) -> List<Point> {
 fn Checker.dam_outlines(self, scene: Scene) -> List<Point> {
   var points = List<Point>()
   for number, leaf in scene.leaves {
-    if leaf is :lodged(_) { points += @on_canvas(passage.leaf_pose(@gutter, scene, number), leaf_edge) }
+    if leaf is :lodged(_) {
+      points += @on_canvas(passage.leaf_pose(@gutter, scene, number), leaf_edge)
+    }
   }
 
   points
