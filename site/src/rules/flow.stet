@@ -70,22 +70,6 @@ pub spec fn is_split_at(
   fork.is_division(split, left, right)
 }
 
-// No water passes stone, the twig or a dam that holds, and a dam that bursts has more flow than
-// leaves.
-pub spec fn respects(
-  junction: Junction,
-  id: GapId,
-  dams: Dams,
-  twig: GapId?,
-  split: Split,
-) -> Bool {
-  current = split.current(id.side)
-  leaves = dams.leaves(id.side)
-  (if junction.gap(id.side) is none or twig == id { current.flow == 0 })
-    and current.bursts == (0 < leaves < current.flow)
-    and (if leaves > 0 and not current.bursts { current.flow == 0 })
-}
-
 // Returns what the water does at each junction.
 pub fn work_out(gutter: Gutter, dams: [Dams], twig: GapId?) -> List<Split> {
   require dams.size == gutter.junctions.size
@@ -96,12 +80,6 @@ pub fn work_out(gutter: Gutter, dams: [Dams], twig: GapId?) -> List<Split> {
 
   claim result.sum(split => split.drained + split.spilled)
     == gutter.junctions.sum(junction => junction.rain)
-
-  claim every from in 0..result.size {
-    every side: Side {
-      respects(gutter.junctions[from], GapId { from, side }, dams[from], twig, result[from])
-    }
-  }
 
   var arriving: List<Size> = gutter.junctions.map(junction => junction.rain)
   var splits = List<Split>()

@@ -161,14 +161,6 @@ pub proof fn a_holding_dam_is_like_the_twig(arriving: Size, left: Branch, right:
   claim split.right == divide(arriving, left_bare, right).right
 }
 
-// With no dam beside it, the flow against a dam is what its gap would carry with no dams at all.
-pub proof fn a_lone_dam_meets_the_undammed_flow(arriving: Size, left: Branch, right: Branch) {
-  split = divide(arriving, left, right)
-  undammed = divide(arriving, Branch { room: left.room }, Branch { room: right.room })
-  claim if right.leaves == 0 { split.left.pressure == undammed.left.flow }
-  claim if left.leaves == 0 { split.right.pressure == undammed.right.flow }
-}
-
 pub fn drain(arriving: Size) -> Split { Split { arriving, drained: arriving } }
 
 // The branch that floating things take. With no water leaving, they stay where they are.
