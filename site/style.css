@@ -10,6 +10,7 @@
   --paper: #fbf3e0;
   --mist: #a9bccd;
   --lamp: #ffcb30;
+  --ember: #ff9a76;
 }
 
 body {
@@ -89,7 +90,7 @@ canvas.aiming {
 }
 
 .score .over dd {
-  color: #ff9a76;
+  color: var(--ember);
 }
 
 /* The longest outlook lies unseen behind the real one, and sets its height. So a change of words
@@ -150,7 +151,7 @@ footer > p {
 }
 
 .ending .warnings {
-  color: #ff9a76;
+  color: var(--ember);
 }
 
 .stars {
@@ -327,7 +328,7 @@ dialog header button {
 }
 
 .weather .refusal {
-  color: #ff9a76;
+  color: var(--ember);
 }
 
 .thumbnail {
@@ -347,13 +348,18 @@ dialog header button {
   .game > header { column-gap: 0.75rem; }
   .tools { gap: 0; }
 
-  /* Screen readers still get this label. */
-  .tools .copy span {
+  /* Screen readers still get these labels. */
+  .tools button span {
     position: absolute;
     width: 1px;
     overflow: hidden;
     clip-path: inset(50%);
   }
+}
+
+/* A tablet has room for all of them but Copy link's. */
+@media (44rem < width <= 64rem) {
+  .tools button:not(.copy) span { all: unset; }
 }
 
 @media (max-width: 44rem) {
@@ -371,14 +377,6 @@ dialog header button {
   .score { gap: 0.6rem; }
   .actions { grid-column: span 2; gap: 0.3rem; }
   .actions button { flex: 1; padding-inline: 0.3rem; }
-
-  /* Screen readers still get these labels. */
-  .tools button span {
-    position: absolute;
-    width: 1px;
-    overflow: hidden;
-    clip-path: inset(50%);
-  }
 }
 
 /* However large the text, a tall window has the whole gutter in view. "Portrait" takes in a square
