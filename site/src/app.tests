@@ -9,6 +9,15 @@ import ./rules/levels
 
 with test_tabs
 
+test "README.md's example runs as shown" {
+  tab = open_game()
+  expect level_name(tab) == "1. After the Storm"
+  expect outlook(tab) == "Left alone, the boat meets a drain in 2 turns."
+  click_at(tab, gap(0, 2, :left))
+  expect wait_for_ending(tab) == "Safe home! 1 twig move. It can't be done in fewer."
+  expect tab.is_visible(role(:img, "3 of 3 stars"))
+}
+
 test "the right gap sends the boat home, and the next gutter starts afresh" {
   tab = open_game()
   click_at(tab, gap(1, 1, :left))
